@@ -1,0 +1,53 @@
+// The shape of a sea: a square of patches, with a beach beyond each outer edge.
+
+pub const max_width = 6
+const max_patches = max_width * max_width
+
+// The number of patches along each side of a sea.
+pub type Width = Int where 1 <= it <= max_width
+pub type Coordinate = Int where 0 <= it < max_width
+
+pub type Direction = north | east | south | west
+
+// Columns count from the west, and rows from the north.
+pub data Patch { column: Coordinate, row: Coordinate }
+
+// The shore that lies on one side of a coastal patch.
+pub data Beach { patch: Patch, side: Direction }
+
+// Returns the next patch in a direction, or none if there's a beach there.
+pub fn Patch.neighbor(self, direction: Direction, width: Width) -> Patch? {
+  match direction {
+    :north => if @row > 0 { Patch { ..self, row: @row - 1 } } else { none }
+    :east => if @column + 1 < width { Patch { ..self, column: @column + 1 } } else { none }
+    :south => if @row + 1 < width { Patch { ..self, row: @row + 1 } } else { none }
+    :west => if @column > 0 { Patch { ..self, column: @column - 1 } } else { none }
+  }
+}
+
+// Returns the fewest moves that lead from one patch to the other.
+pub fn Patch.distance_to(self, other: Patch) -> Int {
+  (@column - other.column).abs() + (@row - other.row).abs()
+}
+
+// Returns a sea's patches in reading order.
+pub fn patches(width: Width) -> List<Patch> {
+  var all = List<Patch>()
+  for row in 0..width {
+    for column in 0..width { all.push(Patch { column, row }) }
+  }
+
+  all
+}
+
+// One value for each patch. It has room for the largest sea, and a smaller one uses its northwest
+// corner.
+pub type Grid<T: Plain> { cells: [T; max_patches] }
+
+pub fn Grid.filled<T: Plain>(value: T) -> Grid<T> { Grid { cells: [value; max_patches] } }
+
+pub fn Grid.at(self, patch: Patch) -> T { @cells[patch.row * max_width + patch.column] }
+
+pub fn Grid.set(edit self, patch: Patch, value: T) {
+  @cells[patch.row * max_width + patch.column] = value
+}

@@ -1,0 +1,21 @@
+// Helpers with which tests write patches and seas by hand.
+import ./geometry { Beach, Direction, Grid, Patch }
+import ./sea { Sea }
+
+// Returns the patch with a name such as "B3".
+pub fn at(name: Str) -> Patch { Patch { column: name[0] - 'A', row: name[1] - '1' } }
+
+pub fn beach(name: Str, side: Direction) -> Beach { Beach { patch: at(name), side } }
+
+// Reads rows of arrows, such as ">v ^<".
+pub fn sea_of(picture: Str) -> Sea {
+  rows = picture.words().list()
+  var currents = Grid.filled(Direction.north)
+  for row, arrows in rows {
+    for column, arrow in arrows.bytes {
+      currents.set(Patch { column, row }, Direction.all["^>v<".find(arrow) else panic("no arrow")])
+    }
+  }
+
+  Sea { width: rows.size, currents }
+}
