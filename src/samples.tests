@@ -1,5 +1,5 @@
 // Helpers with which tests write patches and seas by hand.
-import ./geometry { Beach, Direction, Grid, Patch }
+import ./geometry { Beach, Direction, Grid, Patch, Width }
 import ./sea { Sea }
 
 // Returns the patch with a name such as "B3".
@@ -18,4 +18,19 @@ pub fn sea_of(picture: Str) -> Sea {
   }
 
   Sea { width: rows.size, currents }
+}
+
+// Writes rows of arrows, with a dot for a blank patch.
+pub fn arrows_picture(arrows: Grid<Direction?>, width: Width) -> Text {
+  var picture = ""
+  for row in 0..width {
+    if row > 0 { picture.add(" ") }
+    for column in 0..width {
+      picture.push(
+        if arrows.at(Patch { column, row }) is some(arrow) { "^>v<"[Int(arrow)] } else { '.' }
+      )
+    }
+  }
+
+  picture
 }

@@ -27,15 +27,15 @@ pub spec fn is_afloat(sea: Sea, from: Patch, days: Int) -> Bool {
   days < 1 or (sea.downstream(from) is some(next) and is_afloat(sea, next, days - 1))
 }
 
+// A number of days that, unlike an Int, has no upper limit.
+pub spec data Days { count: Int }
+
 pub spec fn has_fate(sea: Sea, from: Patch, fate: Fate) -> Bool {
   match fate {
     :lands(beach, days) => lands(sea, from, beach, days)
-    :circles => every days: Int { is_afloat(sea, from, days) }
+    :circles => every days: Days { is_afloat(sea, from, days.count) }
   }
 }
-
-// A number of days that, unlike an Int, has no upper limit.
-spec data Days { count: Int }
 
 // The currents lead from each patch of the region to another of its patches.
 pub spec fn is_trap(sea: Sea, region: Grid<Bool>) -> Bool {
@@ -88,8 +88,8 @@ pub fn Sea.drift(self, from: Patch) -> Fate {
     days += 1
   }
 
-  prove every later: Int { is_afloat(self, from, later) } by {
-    stays_in_trap(self, crossed, from, later)
+  prove every later: Days { is_afloat(self, from, later.count) } by {
+    stays_in_trap(self, crossed, from, later.count)
   }
 
   :circles

@@ -1,0 +1,153 @@
+// Works out which arrows the corks' reports force. It's given the reports, and never the real sea.
+//
+// A cork that lands in five days passes a neighbor from which a cork would land on the same beach
+// in four. So the search spreads fates from patch to patch, until every fate that it has written
+// down leads on to the next one.
+import ./geometry { Beach, Direction, Grid, Patch, Width, max_width, patches }
+import ./sea { Days, Fate, Sea, has_fate, is_afloat, lands }
+
+part proofs/hints
+
+// For some patches, what becomes of a cork that starts there.
+pub type Fates = Grid<Fate?>
+
+pub spec fn fits(sea: Sea, width: Width, fates: Fates) -> Bool {
+  sea.width == width and every patch: Patch {
+    if fates.at(patch) is some(fate) { has_fate(sea, patch, fate) }
+  }
+}
+
+// Every sea that would give these reports has this current on this patch.
+pub spec fn is_forced(width: Width, reports: Fates, patch: Patch, current: Direction) -> Bool {
+  every sea: Sea {
+    if fits(sea, width, reports) { sea.currents.at(patch) == current }
+  }
+}
+
+// Returns the arrows that the reports force.
+pub fn certain_arrows(width: Width, reports: Fates) -> Grid<Direction?> {
+  claim every patch: Patch {
+    if result.at(patch) is some(current) { is_forced(width, reports, patch, current) }
+  }
+
+  var certain = Grid.filled<Direction?>(none)
+  anything = Search { width, banned: none }
+  fates = anything.complete(reports) else return certain
+
+  // A patch that no cork has to cross could point anywhere.
+  for patch in patches(width) {
+    if anything.onward(fates, patch) is some(current) {
+      otherwise = Search { width, banned: (patch, current) }
+      if otherwise.complete(reports) is none { certain.set(patch, current) }
+    }
+  }
+
+  certain
+}
+
+// A search for a sea that doesn't have the banned arrow.
+type Search { width: Width, banned: (Patch, Direction)? }
+
+spec fn Search.accepts(self, sea: Sea, fates: Fates) -> Bool {
+  fits(sea, @width, fates)
+    and (if @banned is some((patch, current)) { sea.currents.at(patch) != current })
+}
+
+// What follows if a patch with a known fate is given a certain current.
+type Consequence = impossible | nothing_new | spreads(Patch, Fate)
+
+fn Search.consequence(
+  self,
+  fates: Fates,
+  patch: Patch,
+  fate: Fate,
+  current: Direction,
+) -> Consequence {
+  if @banned == (patch, current) { return :impossible }
+  next = patch.neighbor(current, @width) else {
+    return if fate == :lands(Beach { patch, side: current }, 1) {
+      :nothing_new
+    } else {
+      :impossible
+    }
+  }
+
+  later: Fate = match fate {
+    :circles => :circles
+    :lands(beach, days) => {
+      if days <= next.distance_to(beach.patch) + 1 { return :impossible }
+      :lands(beach, days - 1)
+    }
+  }
+
+  match fates.at(next) {
+    none => :spreads(next, later)
+    some(known) => if known == later { :nothing_new } else { :impossible }
+  }
+}
+
+// Returns a current with which the patch's fate follows from what's already written down.
+fn Search.onward(self, fates: Fates, patch: Patch) -> Direction? {
+  fate = try fates.at(patch)
+  Direction.all.first_where(current => @consequence(fates, patch, fate, current) is :nothing_new)
+}
+
+// Returns a patch whose fate doesn't lead on yet. Taking the one with the fewest choices keeps the
+// search small.
+fn Search.loose_end(self, fates: Fates) -> (Patch, Fate)? {
+  claim if result is some((patch, fate)) {
+    fates.at(patch) == fate and @onward(fates, patch) is none
+  }
+
+  var best: (Patch, Fate)? = none, fewest = Int.max_value()
+  for row in 0..max_width {
+    for column in 0..max_width {
+      patch = Patch { column, row }
+      if fates.at(patch) is some(fate) and @onward(fates, patch) is none {
+        choices = Direction.all.count(
+          current => @consequence(fates, patch, fate, current) is not :impossible
+        )
+        if choices < fewest {
+          best = (patch, fate)
+          fewest = choices
+        }
+      }
+    }
+  }
+
+  best
+}
+
+// Adds fates until there's no loose end, or returns none if that can't be done.
+fn Search.complete(self, fates: Fates) -> Fates? {
+  claim if result is none {
+    every sea: Sea { not @accepts(sea, fates) }
+  }
+
+  (patch, fate) = @loose_end(fates) else return fates
+  for tried, current in Direction.all {
+    invariant every sea: Sea {
+      if @accepts(sea, fates) { Int(sea.currents.at(patch)) >= tried }
+    }
+
+    if @consequence(fates, patch, fate, current) is :spreads(next, later) {
+      var more = copy fates
+      more.set(next, later)
+      if @complete(more) is some(whole) { return whole }
+      prove every sea: Sea {
+        if @accepts(sea, fates) { sea.currents.at(patch) != current }
+      } by {
+        consequence_holds(self, sea, fates, patch, fate)
+        prove not @accepts(sea, more)
+      }
+    } else {
+      prove every sea: Sea {
+        if @accepts(sea, fates) { sea.currents.at(patch) != current }
+      } by {
+        consequence_holds(self, sea, fates, patch, fate)
+      }
+    }
+  }
+
+  none
+}
