@@ -30,11 +30,23 @@ pub fn Patch.distance_to(self, other: Patch) -> Int {
   (@column - other.column).abs() + (@row - other.row).abs()
 }
 
+pub fn Patch.is_within(self, width: Width) -> Bool { @column < width and @row < width }
+
 // Returns a sea's patches in reading order.
 pub fn patches(width: Width) -> List<Patch> {
+  claim every patch: Patch { result.has(patch) == patch.is_within(width) }
+
   var all = List<Patch>()
   for row in 0..width {
-    for column in 0..width { all.push(Patch { column, row }) }
+    invariant every patch: Patch { all.has(patch) == (patch.column < width and patch.row < row) }
+
+    for column in 0..width {
+      invariant every patch: Patch {
+        all.has(patch) == (patch.column < width and (patch.row, patch.column) < (row, column))
+      }
+
+      all.push(Patch { column, row })
+    }
   }
 
   all

@@ -30,16 +30,30 @@ pub fn certain_arrows(width: Width, reports: Fates) -> Grid<Direction?> {
     if result.at(patch) is some(current) { is_forced(width, reports, patch, current) }
   }
 
-  var certain = Grid.filled<Direction?>(none)
-  anything = Search { width, banned: none }
-  fates = anything.complete(reports) else return certain
-
-  // A patch that no cork has to cross could point anywhere.
-  for patch in patches(width) {
-    if anything.onward(fates, patch) is some(current) {
-      otherwise = Search { width, banned: (patch, current) }
-      if otherwise.complete(reports) is none { certain.set(patch, current) }
+  // It misses none, provided that some sea could have given the reports.
+  claim every sea: Sea, patch: Patch {
+    if fits(sea, width, reports) and patch.is_within(width) and result.at(patch) is none {
+      not is_forced(width, reports, patch, sea.currents.at(patch))
     }
+  }
+
+  var certain = Grid.filled<Direction?>(none)
+  example = Search { width, banned: none }.find_sea(reports) else return certain
+  all = patches(width)
+  for done, patch in all {
+    invariant every marked: Patch {
+      if certain.at(marked) is some(current) { is_forced(width, reports, marked, current) }
+    }
+
+    invariant every blank in all[..done] {
+      if certain.at(blank) is none {
+        not is_forced(width, reports, blank, example.currents.at(blank))
+      }
+    }
+
+    current = example.currents.at(patch)
+    otherwise = Search { width, banned: (patch, current) }
+    if otherwise.find_sea(reports) is none { certain.set(patch, current) }
   }
 
   certain
@@ -51,6 +65,33 @@ type Search { width: Width, banned: (Patch, Direction)? }
 spec fn Search.accepts(self, sea: Sea, fates: Fates) -> Bool {
   fits(sea, @width, fates)
     and (if @banned is some((patch, current)) { sea.currents.at(patch) != current })
+}
+
+fn Search.find_sea(self, reports: Fates) -> Sea? {
+  claim if result is some(sea) { @accepts(sea, reports) }
+  claim if result is none {
+    every sea: Sea { not @accepts(sea, reports) }
+  }
+
+  fates = try @complete(reports)
+  var sea = Sea { width: @width, currents: Grid.filled(Direction.north) }
+  all = patches(max_width)
+  for done, patch in all {
+    invariant sea.width == @width
+    invariant every earlier in all[..done] {
+      sea.currents.at(earlier) == @chosen_current(fates, earlier)
+    }
+
+    sea.currents.set(patch, @chosen_current(fates, patch))
+  }
+
+  proof chosen_currents_fit(self, sea, fates)
+  sea
+}
+
+// A patch that no cork has to cross may point any way that isn't banned.
+fn Search.chosen_current(self, fates: Fates, patch: Patch) -> Direction {
+  @onward(fates, patch) else if @banned == (patch, :north) { :south } else { :north }
 }
 
 // What follows if a patch with a known fate is given a certain current.
@@ -92,6 +133,14 @@ fn Search.onward(self, fates: Fates, patch: Patch) -> Direction? {
   Direction.all.first_where(current => @consequence(fates, patch, fate, current) is :nothing_new)
 }
 
+spec fn Search.leads_on(self, fates: Fates, patch: Patch) -> Bool {
+  fates.at(patch) is none or @onward(fates, patch) is not none
+}
+
+spec fn Search.is_complete(self, fates: Fates) -> Bool {
+  every patch: Patch { @leads_on(fates, patch) }
+}
+
 // Returns a patch whose fate doesn't lead on yet. Taking the one with the fewest choices keeps the
 // search small.
 fn Search.loose_end(self, fates: Fates) -> (Patch, Fate)? {
@@ -99,15 +148,25 @@ fn Search.loose_end(self, fates: Fates) -> (Patch, Fate)? {
     fates.at(patch) == fate and @onward(fates, patch) is none
   }
 
-  var best: (Patch, Fate)? = none, fewest = Int.max_value()
+  claim if result is none { @is_complete(fates) }
+
+  var best: (Patch, Fate)? = none, fewest = 0
   for row in 0..max_width {
+    invariant best is not none or every earlier: Patch {
+      if earlier.row < row { @leads_on(fates, earlier) }
+    }
+
     for column in 0..max_width {
+      invariant best is not none or every earlier: Patch {
+        if (earlier.row, earlier.column) < (row, column) { @leads_on(fates, earlier) }
+      }
+
       patch = Patch { column, row }
       if fates.at(patch) is some(fate) and @onward(fates, patch) is none {
         choices = Direction.all.count(
           current => @consequence(fates, patch, fate, current) is not :impossible
         )
-        if choices < fewest {
+        if best is none or choices < fewest {
           best = (patch, fate)
           fewest = choices
         }
@@ -122,6 +181,12 @@ fn Search.loose_end(self, fates: Fates) -> (Patch, Fate)? {
 fn Search.complete(self, fates: Fates) -> Fates? {
   claim if result is none {
     every sea: Sea { not @accepts(sea, fates) }
+  }
+
+  claim if result is some(whole) {
+    @is_complete(whole) and every patch: Patch {
+      fates.at(patch) is none or whole.at(patch) == fates.at(patch)
+    }
   }
 
   (patch, fate) = @loose_end(fates) else return fates

@@ -70,3 +70,65 @@ proof fn consequence_holds(search: Search, sea: Sea, fates: Fates, patch: Patch,
     }
   }
 }
+
+// The sea has the currents that the search chose for a complete set of fates.
+spec fn is_chosen(search: Search, sea: Sea, fates: Fates) -> Bool {
+  sea.width == search.width and search.is_complete(fates) and every patch: Patch {
+    sea.currents.at(patch) == search.chosen_current(fates, patch)
+  }
+}
+
+proof fn chosen_current_leads_on(search: Search, sea: Sea, fates: Fates, from: Patch, fate: Fate) {
+  require is_chosen(search, sea, fates), fates.at(from) == fate
+  claim search.consequence(fates, from, fate, sea.currents.at(from)) is :nothing_new
+
+  prove search.leads_on(fates, from)
+}
+
+proof fn lands_as_written(search: Search, sea: Sea, fates: Fates, from: Patch, days: Int) {
+  require is_chosen(search, sea, fates)
+  claim if fates.at(from) is some(:lands(beach, written)) and written == days {
+    lands(sea, from, beach, days)
+  }
+
+  decreases days
+
+  if fates.at(from) is some(fate) {
+    chosen_current_leads_on(search, sea, fates, from, fate)
+    if days > 1 and sea.downstream(from) is some(next) {
+      lands_as_written(search, sea, fates, next, days - 1)
+    }
+  }
+}
+
+proof fn circles_as_written(search: Search, sea: Sea, fates: Fates, from: Patch, days: Int) {
+  require is_chosen(search, sea, fates), fates.at(from) is some(:circles)
+  claim is_afloat(sea, from, days)
+  decreases days
+
+  chosen_current_leads_on(search, sea, fates, from, :circles)
+  if days >= 1 and sea.downstream(from) is some(next) {
+    circles_as_written(search, sea, fates, next, days - 1)
+  }
+}
+
+proof fn chosen_currents_fit(search: Search, sea: Sea, fates: Fates) {
+  require is_chosen(search, sea, fates)
+  claim search.accepts(sea, fates)
+
+  prove every patch: Patch {
+    if fates.at(patch) is some(fate) { has_fate(sea, patch, fate) }
+  } by {
+    if fates.at(patch) is some(:lands(_, days)) {
+      lands_as_written(search, sea, fates, patch, days)
+    } else {
+      prove every days: Days { is_afloat(sea, patch, days.count) } by {
+        circles_as_written(search, sea, fates, patch, days.count)
+      }
+    }
+  }
+
+  if search.banned is some((patch, _)) and fates.at(patch) is some(fate) {
+    chosen_current_leads_on(search, sea, fates, patch, fate)
+  }
+}
