@@ -1,0 +1,89 @@
+// The duck's voyage: it drifts like a cork, except where the player has it paddle.
+import ./geometry { Beach, Direction, Patch, Width }
+import ./sea { Sea }
+
+// A move of one patch against the current, made the first time that the duck is on this patch.
+pub data Stroke { patch: Patch, direction: Direction }
+
+pub data Plan { start: Patch, strokes: List<Stroke> }
+
+// One day of a voyage.
+pub data Leg { from: Patch, direction: Direction, is_paddled: Bool }
+
+// A duck that circles repeats the legs from `first_leg` on, forever.
+pub type Ending = ashore(Beach) | circles(first_leg: Size)
+
+pub data Voyage { legs: List<Leg>, ending: Ending }
+
+pub fn Plan.stroke_at(self, patch: Patch) -> Direction? {
+  claim if result is some(direction) { @strokes.has(Stroke { patch, direction }) }
+  claim if result is none {
+    every stroke in @strokes { stroke.patch != patch }
+  }
+
+  @strokes.first_where(stroke => stroke.patch == patch)?.direction
+}
+
+pub fn Leg.next_patch(self, width: Width) -> Patch? { @from.neighbor(@direction, width) }
+
+// The legs join up from the launch point. Each follows the plan on the duck's first visit to a
+// patch that has a stroke, and the current on any other day.
+spec fn follows(sea: Sea, plan: Plan, legs: [Leg]) -> Bool {
+  every day, leg in legs {
+    (if day == 0 {
+      leg.from == plan.start
+    } else {
+      legs[day - 1].next_patch(sea.width) == leg.from
+    })
+      and leg.is_paddled
+        == (plan.stroke_at(leg.from) is not none
+          and every earlier in 0..day { legs[earlier].from != leg.from })
+      and (if leg.is_paddled {
+        plan.stroke_at(leg.from) == leg.direction
+      } else {
+        leg.direction == sea.currents.at(leg.from)
+      })
+  }
+}
+
+// The last leg reaches the beach, or closes a loop on which there's no stroke left to take.
+spec fn ends(sea: Sea, legs: [Leg], ending: Ending) -> Bool {
+  last = legs.last() else return false
+  match ending {
+    :ashore(beach) => last.next_patch(sea.width) is none
+      and beach.patch == last.from
+      and beach.side == last.direction
+    :circles(first) => first < legs.size
+      and last.next_patch(sea.width) == legs[first].from
+      and every leg in legs[first..] { not leg.is_paddled }
+  }
+}
+
+pub spec fn is_true_voyage(sea: Sea, plan: Plan, voyage: Voyage) -> Bool {
+  follows(sea, plan, voyage.legs) and ends(sea, voyage.legs, voyage.ending)
+}
+
+pub fn sail(sea: Sea, plan: Plan) -> Voyage {
+  claim is_true_voyage(sea, plan, result)
+
+  var legs = List<Leg>(), here = plan.start
+  loop {
+    invariant follows(sea, plan, legs)
+    invariant if legs.last() is some(last) {
+      last.next_patch(sea.width) == here
+    } else {
+      here == plan.start
+    }
+
+    last_visit = legs.find_last_where(leg => leg.from == here)
+    if last_visit is some(first) and legs[first..].all(leg => not leg.is_paddled) {
+      return Voyage { legs, ending: :circles(first) }
+    }
+
+    stroke = if last_visit is none { plan.stroke_at(here) } else { none }
+    direction = stroke else sea.currents.at(here)
+    legs.push(Leg { from: here, direction, is_paddled: stroke is not none })
+    here = here.neighbor(direction, sea.width)
+      else return Voyage { legs, ending: :ashore(Beach { patch: here, side: direction }) }
+  }
+}
