@@ -1,6 +1,8 @@
 // Helpers with which tests write patches and seas by hand.
 import ./geometry { Beach, Direction, Grid, Patch, Width }
+import ./puzzle { Puzzle }
 import ./sea { Sea }
+import ./voyage { Plan, Stroke }
 
 // Returns the patch with a name such as "B3".
 pub fn at(name: Str) -> Patch { Patch { column: name[0] - 'A', row: name[1] - '1' } }
@@ -33,4 +35,15 @@ pub fn arrows_picture(arrows: Grid<Direction?>, width: Width) -> Text {
   }
 
   picture
+}
+
+// A puzzle with 6 corks and 1 stroke, whose harbor is east of D2.
+pub fn small_puzzle() -> Puzzle {
+  Puzzle {
+    level: :bath,
+    seed: 0,
+    sea: sea_of("vv<v <>^> >v^^ ^v>^"),
+    harbor: beach("D2", :east),
+    solution: Plan { start: at("A3"), strokes: [Stroke { patch: at("B4"), direction: :east }] },
+  }
 }

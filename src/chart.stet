@@ -1,0 +1,18 @@
+// All that the player knows or has written down. It holds nothing of the hidden currents, so
+// whatever is drawn from it gives nothing away.
+import ./geometry { Beach, Direction, Grid, Patch }
+import ./hints { Fates }
+import ./puzzle { Level }
+import ./voyage { Plan }
+
+pub data Chart {
+  level: Level,
+  harbor: Beach,
+  corks: List<Patch> = [],  // where each was released, in order
+  reports: Fates = Grid.filled(none),
+  ink: Grid<Direction?> = Grid.filled(none),  // arrows that a hint has marked as certain
+  pencil: Grid<Direction?> = Grid.filled(none),
+  plan: Plan? = none,
+}
+
+pub fn Chart.corks_left(self) -> Int { @level.corks - @corks.size }

@@ -1,0 +1,121 @@
+// A game in progress. Only this module sees the hidden sea, until the duck is launched.
+import ./chart { Chart }
+import ./geometry { Direction, Patch }
+import ./hints { certain_arrows, fits, is_forced }
+import ./puzzle { Level, Puzzle }
+import ./sea { Fate, has_fate }
+import ./voyage { Plan, Voyage, is_true_voyage, sail }
+
+pub type Game { puzzle: Puzzle, pub readonly chart: Chart }
+  // Nothing that the player does changes the sea.
+  claim every method { identical(@puzzle, old @puzzle) }
+  claim @chart.level == @puzzle.level and @chart.harbor == @puzzle.harbor
+
+  // Every report is true, and each one took a cork from the supply.
+  claim fits(@puzzle.sea, @chart.level.width, @chart.reports)
+  claim every patch: Patch {
+    (@chart.reports.at(patch) is not none) == @chart.corks.has(patch)
+  }
+  claim @chart.corks.size <= @chart.level.corks
+
+  // A hint never misleads.
+  claim every patch: Patch {
+    if @chart.ink.at(patch) is some(arrow) { arrow == @puzzle.sea.currents.at(patch) }
+  }
+
+  claim if @chart.plan is some(plan) {
+    @chart.level.is_launch_point(plan.start) and plan.strokes.size <= @chart.level.strokes
+  }
+
+pub type Refusal =
+  | no_corks_left
+  | already_released(Patch, Fate)
+  | not_a_launch_point
+  | too_many_strokes
+  | two_strokes_at(Patch)
+  | no_plan
+
+pub data Outcome { puzzle: Puzzle, voyage: Voyage }
+
+pub fn Outcome.is_won(self) -> Bool { @voyage.ending == :ashore(@puzzle.harbor) }
+
+pub fn Game.new(puzzle: Puzzle) -> Game {
+  require puzzle.sea.width == puzzle.level.width
+
+  Game { puzzle, chart: Chart { level: puzzle.level, harbor: puzzle.harbor } }
+}
+
+pub fn Game.release_cork(edit self, patch: Patch) -> Fate {
+  require patch.is_within(@chart.level.width)
+  claim fails == ((old @chart).corks.has(patch) or (old @chart).corks_left() == 0)
+  claim if fails { identical(self, old self) }
+  claim if succeeds {
+    has_fate(@puzzle.sea, patch, result)
+      and @chart.reports.at(patch) == result
+      and @chart.corks == old @chart.corks + [patch]
+  }
+
+  if @chart.reports.at(patch) is some(known) { fail Refusal.already_released(patch, known) }
+  if @chart.corks_left() == 0 { fail Refusal.no_corks_left }
+
+  fate = @puzzle.sea.drift(patch)
+  @chart.reports.set(patch, fate)
+  @chart.corks.push(patch)
+  fate
+}
+
+// Inks in the arrows that the reports force, whatever has been penciled.
+pub fn Game.hint(edit self) {
+  claim every patch: Patch {
+    if @chart.ink.at(patch) is some(arrow) {
+      is_forced(@chart.level.width, @chart.reports, patch, arrow)
+    }
+  }
+
+  claim every patch: Patch {
+    if patch.is_within(@chart.level.width) and @chart.ink.at(patch) is none {
+      not is_forced(@chart.level.width, @chart.reports, patch, @puzzle.sea.currents.at(patch))
+    }
+  }
+
+  claim identical(@chart, Chart { ..old @chart, ink: @chart.ink })
+
+  @chart.ink = certain_arrows(@chart.level.width, @chart.reports)
+}
+
+// Pencils in an arrow, or with none, erases one.
+pub fn Game.pencil(edit self, patch: Patch, arrow: Direction?) {
+  claim identical(@chart, Chart { ..old @chart, pencil: @chart.pencil })
+
+  @chart.pencil.set(patch, arrow)
+}
+
+pub fn Game.set_plan(edit self, plan: Plan) {
+  claim if fails { identical(self, old self) }
+  claim if succeeds { identical(@chart, Chart { ..old @chart, plan }) }
+
+  if plan_refusal(@chart.level, plan) is some(reason) { fail reason }
+  @chart.plan = plan
+}
+
+fn plan_refusal(level: Level, plan: Plan) -> Refusal? {
+  if not level.is_launch_point(plan.start) { return :not_a_launch_point }
+  if plan.strokes.size > level.strokes { return :too_many_strokes }
+  for stroke in plan.strokes {
+    if plan.strokes.count(other => other.patch == stroke.patch) > 1 {
+      return :two_strokes_at(stroke.patch)
+    }
+  }
+
+  none
+}
+
+pub fn Game.launch(self) -> Outcome {
+  claim fails == (@chart.plan is none)
+  claim if succeeds and @chart.plan is some(plan) {
+    identical(result.puzzle, @puzzle) and is_true_voyage(@puzzle.sea, plan, result.voyage)
+  }
+
+  plan = @chart.plan else fail Refusal.no_plan
+  Outcome { puzzle: @puzzle, voyage: sail(@puzzle.sea, plan) }
+}

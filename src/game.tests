@@ -1,0 +1,41 @@
+import ./geometry { patches }
+import ./samples { arrows_picture, at, beach, small_puzzle }
+import ./voyage { Stroke }
+
+test "corks run out, and a repeated one is free" {
+  var game = Game(small_puzzle())
+  expect game.release_cork(at("A3")) == :lands(beach("B4", :south), 3)
+  expect game.release_cork(at("A3")) fails :already_released(_, _)
+  expect game.chart.corks_left() == 5
+
+  for name in ["A1", "B1", "C1", "D1", "A2"] { _ = game.release_cork(at(name)) }
+  expect game.release_cork(at("B2")) fails :no_corks_left
+}
+
+test "a plan has to keep to the level's rules" {
+  var game = Game(small_puzzle())
+  stroke = Stroke { patch: at("B4"), direction: :east }
+  expect game.set_plan(Plan { start: at(each("B1", "A5")), strokes: [] }) fails :not_a_launch_point
+  expect game.set_plan(Plan { start: at("A1"), strokes: [stroke, stroke] }) fails :too_many_strokes
+  expect plan_refusal(:bay, Plan { start: at("A1"), strokes: [stroke, stroke] })
+    == :two_strokes_at(at("B4"))
+  expect game.launch() fails :no_plan
+}
+
+test "only the harbor wins" {
+  var game = Game(small_puzzle())
+  game.set_plan(Plan { start: at("A3"), strokes: [] })
+  expect not game.launch().is_won()
+  game.set_plan(small_puzzle().solution)
+  expect game.launch().is_won()
+}
+
+test "pencil marks change no report, hint or voyage" (marks: [Direction?; 16]) {
+  var game = Game(small_puzzle())
+  for i, patch in patches(4) { game.pencil(patch, marks[i]) }
+  expect game.release_cork(at("D4")) == :lands(beach("D2", :east), 3)
+  game.hint()
+  expect arrows_picture(game.chart.ink, 4) == ".... ...> ...^ ...^"
+  game.set_plan(small_puzzle().solution)
+  expect game.launch().is_won()
+}
