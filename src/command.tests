@@ -1,0 +1,40 @@
+import ./samples { at }
+
+test "case, commas and extra spaces don't matter" {
+  expect parse("  CORK\tb3 ", 4) == :cork(at("B3"))
+  expect parse(" ", 4) is none
+  expect parse("plan A3, B4 East", 4)
+    == :plan(Plan { start: at("A3"), strokes: [Stroke { patch: at("B4"), direction: :east }] })
+}
+
+test "a pencil trail follows its own arrows" {
+  expect parse("p a1 > ↓", 4)
+    == :pencil([Mark { patch: at("A1"), arrow: :east }, Mark { patch: at("B1"), arrow: :south }])
+  expect parse("p a1 n e", 4) fails Mistake {
+    message: "That trail reaches a beach before its last arrow.",
+  }
+}
+
+test "a patch has to be on this sea" {
+  expect parse("cork {each("E1", "A5", "A0", "A", "1A", "A11", "é1")}", 4) fails Mistake {
+    message: "Name a patch from A1 to D4.",
+  }
+
+  expect parse("cork F6", 6) == :cork(at("F6"))
+}
+
+test "a command with missing or extra words is refused" {
+  line = each(
+    "cork",
+    "cork A1 A2",
+    "pencil A1",
+    "pencil A1 x",
+    "erase",
+    "plan",
+    "plan A1 B1",
+    "launch A1",
+    "hint A1",
+    "swim",
+  )
+  expect parse(line, 4) fails Mistake { .. }
+}

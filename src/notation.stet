@@ -1,0 +1,45 @@
+// How patches, beaches and directions are written, by the player and by the program.
+import ./geometry { Beach, Direction, Patch, Width, patches }
+
+pub fn column_name(column: Int) -> Str { "ABCDEF"[column..column + 1] }
+
+pub fn patch_name(patch: Patch) -> Text { "{column_name(patch.column)}{patch.row + 1}" }
+
+pub fn parse_patch(word: Str, width: Width) -> Patch? {
+  patches(width).first_where(patch => patch_name(patch).equals_no_case_ascii(word))
+}
+
+pub table arrow(direction: Direction) -> Str {
+  :north => "↑"
+  :east  => "→"
+  :south => "↓"
+  :west  => "←"
+}
+
+pub fn parse_direction(word: Str) -> Direction? {
+  match word.lower_ascii() {
+    "n" | "north" | "^" | "↑" => :north
+    "e" | "east" | ">" | "→" => :east
+    "s" | "south" | "v" | "↓" => :south
+    "w" | "west" | "<" | "←" => :west
+    else => none
+  }
+}
+
+// Beaches are numbered clockwise from the northwest corner.
+fn beach_number(beach: Beach, width: Width) -> Int {
+  match beach.side {
+    :north => 1 + beach.patch.column
+    :east => width + 1 + beach.patch.row
+    :south => 3 * width - beach.patch.column
+    :west => 4 * width - beach.patch.row
+  }
+}
+
+pub proof fn no_two_beaches_share_a_number(first: Beach, second: Beach, width: Width) {
+  require first.patch.is_within(width), first.patch.neighbor(first.side, width) is none
+  require second.patch.is_within(width), second.patch.neighbor(second.side, width) is none
+  claim if first != second { beach_number(first, width) != beach_number(second, width) }
+}
+
+pub fn beach_name(beach: Beach, width: Width) -> Text { "#{beach_number(beach, width)}" }
