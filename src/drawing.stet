@@ -2,7 +2,8 @@
 import ./chart { Chart }
 import ./geometry { Beach, Direction, Patch, Width }
 import ./notation { arrow, beach_name, column_name }
-import ./sea { Fate }
+import ./sea { Fate, Sea }
+import ./voyage { Leg }
 
 const cell_width = 7
 const margin = 7
@@ -23,6 +24,18 @@ pub fn draw_chart(chart: Chart) -> Text {
       top,
       bottom: chart.reports.at(patch).map(fate => short_report(fate, chart.level.width)) else "",
     }
+  })
+}
+
+// Draws the true currents, with the day on which the duck first crossed each patch.
+pub fn draw_sea(sea: Sea, harbor: Beach, legs: [Leg]) -> Text {
+  draw_grid(sea.width, harbor, patch => {
+    bottom: Text = match legs.find_where(leg => leg.from == patch) {
+      some(day) => "day {day + 1}{if legs[day].is_paddled { "*" } else { "" }}"
+      none => ""
+    }
+
+    Cell { top: arrow(sea.currents.at(patch)), bottom }
   })
 }
 

@@ -1,5 +1,6 @@
 // How patches, beaches and directions are written, by the player and by the program.
 import ./geometry { Beach, Direction, Patch, Width, patches }
+import ./voyage { Plan }
 
 pub fn column_name(column: Int) -> Str { "ABCDEF"[column..column + 1] }
 
@@ -43,3 +44,9 @@ pub proof fn no_two_beaches_share_a_number(first: Beach, second: Beach, width: W
 }
 
 pub fn beach_name(beach: Beach, width: Width) -> Text { "#{beach_number(beach, width)}" }
+
+// Writes the command that would set this plan.
+pub fn plan_command(plan: Plan) -> Text {
+  strokes = plan.strokes.map(stroke => " {patch_name(stroke.patch)} {stroke.direction}")
+  "plan {patch_name(plan.start)}{strokes.join("")}"
+}
