@@ -16,3 +16,6 @@ pub data Chart {
 }
 
 pub fn Chart.corks_left(self) -> Int { @level.corks - @corks.size }
+
+// Ink covers a pencil mark on the same patch.
+pub fn Chart.arrow_at(self, patch: Patch) -> Direction? { @ink.at(patch) else @pencil.at(patch) }
