@@ -1,0 +1,141 @@
+// Turns each line that the player types into a move, and words the answer.
+import ./chart { Chart }
+import ./command { Command, Mistake, parse }
+import ./drawing { draw_chart }
+import ./game { Game, Refusal }
+import ./geometry { Patch, Width, patches }
+import ./notation { arrow, beach_name, patch_name, plan_command }
+import ./rehearsal { rehearse }
+import ./replay { replay }
+import ./sea { Fate }
+
+pub data Reply { text: Text, is_last: Bool = false }
+
+const commands = """
+  cork B3         release a cork on a patch, and hear where and when it lands
+  pencil B3 e s   pencil in an arrow (n, e, s or w), or a trail of them
+  erase B3 C3     rub out pencil marks, or erase all
+  hint            ink in every arrow that your reports force
+  plan A3 B3 e    launch from A3 and paddle east at B3, but only on paper
+  launch          commit your only duck to the plan
+  chart, help, quit
+  """
+
+const legend = """
+  On the chart, → is pencil and [→] is certain. "#6 3d" means that a cork from
+  that patch landed on beach #6 after 3 days.
+  """
+
+pub fn welcome(chart: Chart) -> Text {
+  "THE BATH DUCK'S CHART\n\n{help(chart)}\n\n{overview(chart)}"
+}
+
+fn help(chart: Chart) -> Text {
+  """
+    A bath duck dreams of the harbor at {beach_name(chart.harbor, chart.level.width)}, but its chart is blank.
+    Each patch of water has one fixed current: north, east, south or west. It moves
+    whatever floats there one patch a day. The move onto a beach takes a day too.
+
+    You have {chart.level.corks} corks with which to work out the currents. Then the duck starts
+    in column A, with {strokes(chart)}. A stroke moves it one patch in any
+    direction, in place of that day's drift.
+
+    {commands}
+
+    {legend}
+    """
+}
+
+fn strokes(chart: Chart) -> Text {
+  chart.level.strokes.with_noun("paddle stroke", "paddle strokes")
+}
+
+pub fn respond(edit game: Game, line: Str) -> Reply? {
+  command = parse(line, game.chart.level.width) catch Mistake(mistake) {
+    return Reply { text: mistake.message }
+  }
+
+  perform(edit game, try command) catch reason {
+    Reply { text: describe_refusal(game.chart, reason) }
+  }
+}
+
+fn perform(edit game: Game, command: Command) -> Reply {
+  match command {
+    :cork(patch) => {
+      fate = game.release_cork(patch)
+      Reply { text: "{overview(game.chart)}\n{report(patch, fate, game.chart.level.width)}" }
+    }
+    :pencil(marks) => {
+      for mark in marks { game.pencil(mark.patch, mark.arrow) }
+      Reply { text: overview(game.chart) + corrections(game.chart) }
+    }
+    :erase(places) => {
+      for patch in places { game.pencil(patch, none) }
+      Reply { text: overview(game.chart) }
+    }
+    :hint => {
+      before = inked(game.chart)
+      game.hint()
+      news = inked(game.chart).filter(patch => not before.has(patch))
+      Reply { text: "{overview(game.chart)}\n{describe_hint(news)}{corrections(game.chart)}" }
+    }
+    :plan(plan) => {
+      game.set_plan(plan)
+      Reply { text: "{rehearse(game.chart, plan)}\nType launch to commit to this plan." }
+    }
+    :launch => Reply { text: replay(game.launch()), is_last: true }
+    :chart => Reply { text: overview(game.chart) }
+    :help => Reply { text: help(game.chart) }
+    :quit => Reply { text: "The duck stays in the bath, and dreams on.", is_last: true }
+  }
+}
+
+fn overview(chart: Chart) -> Text {
+  course = chart.plan.map(plan => plan_command(plan)) else "no plan yet"
+  "{draw_chart(chart)}\n\n{chart.corks_left().with_noun("cork", "corks")} left | {strokes(chart)} | {course}"
+}
+
+fn report(patch: Patch, fate: Fate, width: Width) -> Text {
+  match fate {
+    :lands(beach, days) => "The cork from {patch_name(patch)} washed up on beach {beach_name(beach, width)} after {days.with_noun("day", "days")}."
+    :circles => "The cork from {patch_name(patch)} circles forever."
+  }
+}
+
+fn inked(chart: Chart) -> List<Patch> {
+  patches(chart.level.width).filter(patch => chart.ink.at(patch) is not none)
+}
+
+fn describe_hint(news: [Patch]) -> Text {
+  if news.is_empty() { return "Your reports force no new arrows." }
+  "Now certain: {news.map(patch => patch_name(patch)).join(", ")}."
+}
+
+// Returns a line for each pencil mark that disagrees with the ink that covers it.
+fn corrections(chart: Chart) -> Text {
+  var lines = ""
+  for patch in patches(chart.level.width) {
+    if chart.ink.at(patch) is some(certain)
+        and chart.pencil.at(patch) is some(guess)
+        and guess != certain {
+      lines.add(
+        "\nYou penciled {arrow(guess)} at {patch_name(patch)}, but it's certainly {arrow(certain)}."
+      )
+    }
+  }
+
+  lines
+}
+
+fn describe_refusal(chart: Chart, reason: Refusal) -> Text {
+  match reason {
+    :no_corks_left => "You have no corks left. Make a plan, and launch."
+    :already_released(patch, fate) =>
+      "You tried that patch, so keep your cork. {report(patch, fate, chart.level.width)}"
+    :not_a_launch_point => "The duck has to start on the west coast, in column A."
+    :too_many_strokes => "The duck has only {strokes(chart)}."
+    :two_strokes_at(patch) => "Give {patch_name(patch)} only one stroke."
+    :no_plan => "The duck needs a plan first, as in: plan A3 B3 e"
+  }
+}

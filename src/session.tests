@@ -1,0 +1,79 @@
+import ./samples { sea_of, small_puzzle }
+
+// Plays the lines, and returns the last line of the last answer.
+fn last_answer(lines: Str) -> Text {
+  var game = Game(small_puzzle()), answer = ""
+  for line in lines.split(';') {
+    if respond(edit game, line) is some(reply) { answer = reply.text }
+  }
+
+  answer.lines().last() else ""
+}
+
+test "a report gives the beach and the days, or says that the cork circles" {
+  expect last_answer("cork A3") == "The cork from A3 washed up on beach #11 after 3 days."
+  expect last_answer("cork D2") == "The cork from D2 washed up on beach #6 after 1 day."
+  expect last_answer("cork C3") == "The cork from C3 circles forever."
+}
+
+test "a hint names what's new, and corrects the pencil until it's erased" {
+  expect last_answer("hint") == "Your reports force no new arrows."
+  expect last_answer("cork D2; hint; cork D4; hint") == "Now certain: D3, D4."
+  expect last_answer("pencil D2 n; cork D2; hint") == "You penciled ↑ at D2, but it's certainly →."
+  expect last_answer("pencil D2 n; cork D2; erase {each("D2", "all")}; hint") == "Now certain: D2."
+}
+
+test "each refusal says why" {
+  expect last_answer("cork C3; cork C3")
+    == "You tried that patch, so keep your cork. The cork from C3 circles forever."
+  expect last_answer("c a1; c a2; c a3; c a4; c b1; c b2; c b3")
+    == "You have no corks left. Make a plan, and launch."
+  expect last_answer("plan B1") == "The duck has to start on the west coast, in column A."
+  expect last_answer("plan A1 A1 e B1 e") == "The duck has only 1 paddle stroke."
+  expect last_answer("launch") == "The duck needs a plan first, as in: plan A3 B3 e"
+}
+
+test "refused commands cost no cork, and keep the plan" {
+  expect last_answer("plan A3 B4 e; cork A1; cork A1; cork Z9; plan B1; swim; chart")
+    == "5 corks left | 1 paddle stroke | plan A3 B4 east"
+}
+
+table Verb | word: Str {
+  cork     | "cork"
+  pencil   | "pencil"
+  erase    | "erase"
+  hint     | "hint"
+  plan     | "plan"
+  chart    | "chart"
+  help     | "help"
+}
+
+table Operands | words: Str {
+  nothing      | ""
+  coast        | "A3"
+  middle       | "B3"
+  far          | "D4"
+  outside      | "F6"
+  trail        | "B3 e s e"
+  course       | "A3 B4 e"
+}
+
+// The two seas differ widely, but corks from A3, B3 and D4 can't tell.
+test "seas that give the same reports look the same until the launch" (
+  moves: List<(Verb, Operands)>,
+) {
+  var twin = small_puzzle()
+  twin.sea = sea_of(">>>> ^^^> >v<^ <v<^")
+  twin.solution.strokes = []
+  var first = Game(small_puzzle()), second = Game(twin)
+  for (verb, operands) in moves {
+    line = "{verb.word} {operands.words}"
+    expect respond(edit first, line) == respond(edit second, line)
+  }
+}
+
+test "any line gets an answer, unless it's blank" (verb: Verb?, rest: Text) {
+  var game = Game(small_puzzle())
+  line = "{verb?.word else ""} {rest}"
+  expect (respond(edit game, line) is none) == line.replace(",", " ").is_blank()
+}
