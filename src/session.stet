@@ -68,7 +68,7 @@ fn perform(edit game: Game, command: Command) -> Reply {
     }
     :pencil(marks) => {
       for mark in marks { game.pencil(mark.patch, mark.arrow) }
-      Reply { text: overview(game.chart) + corrections(game.chart) }
+      Reply { text: overview(game.chart) + corrections(game.chart, marks.map(mark => mark.patch)) }
     }
     :erase(places) => {
       for patch in places { game.pencil(patch, none) }
@@ -78,7 +78,7 @@ fn perform(edit game: Game, command: Command) -> Reply {
       before = inked(game.chart)
       game.hint()
       news = inked(game.chart).filter(patch => not before.has(patch))
-      Reply { text: "{overview(game.chart)}\n{describe_hint(news)}{corrections(game.chart)}" }
+      Reply { text: "{overview(game.chart)}\n{describe_hint(news)}{corrections(game.chart, news)}" }
     }
     :plan(plan) => {
       game.set_plan(plan)
@@ -112,10 +112,10 @@ fn describe_hint(news: [Patch]) -> Text {
   "Now certain: {news.map(patch => patch_name(patch)).join(", ")}."
 }
 
-// Returns a line for each pencil mark that disagrees with the ink that covers it.
-fn corrections(chart: Chart) -> Text {
+// Returns a line for each of these patches whose pencil mark disagrees with the ink that covers it.
+fn corrections(chart: Chart, places: [Patch]) -> Text {
   var lines = ""
-  for patch in patches(chart.level.width) {
+  for patch in places {
     if chart.ink.at(patch) is some(certain)
         and chart.pencil.at(patch) is some(guess)
         and guess != certain {

@@ -23,6 +23,11 @@ test "a hint names what's new, and corrects the pencil until it's erased" {
   expect last_answer("pencil D2 n; cork D2; erase {each("D2", "all")}; hint") == "Now certain: D2."
 }
 
+test "a wrong mark on an inked patch is corrected once" {
+  expect last_answer("cork D2; hint; pencil D2 n") == "You penciled ↑ at D2, but it's certainly →."
+  expect last_answer("cork D2; hint; pencil D2 n; pencil A1 s").starts_with("5 corks left")
+}
+
 test "each refusal says why" {
   expect last_answer("cork C3; cork C3")
     == "You tried that patch, so keep your cork. The cork from C3 circles forever."
