@@ -17,9 +17,9 @@ test "each level can be won, and the launch ends the game" with scenarios {
 test "each line is answered as it arrives" with scenarios {
   with_tool(() => {
     process = start_command("")
-    expect becomes_true(1s, () => process.stdout().contains("9 corks left"))
+    expect becomes_true(1s, () => process.stdout().contains("10 corks left"))
     process.type_text("cork A1\n")
-    expect becomes_true(1s, () => process.stdout().contains("8 corks left"))
+    expect becomes_true(1s, () => process.stdout().contains("9 corks left"))
     process.type_text("quit\n")
     expect process.wait_for_exit(1s) == 0
   })

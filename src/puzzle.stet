@@ -10,8 +10,8 @@ import ./voyage { Leg, Plan, sail }
 // `outlets` counts the beaches besides the harbor that the currents lead to.
 pub table Level | width: Width | corks: Size | strokes: Size | outlets: Size {
   bath          | 4            | 6           | 1             | 2
-  bay           | 5            | 9           | 2             | 3
-  ocean         | 6            | 13          | 3             | 5
+  bay           | 5            | 10          | 2             | 3
+  ocean         | 6            | 15          | 3             | 5
 }
 
 pub data Puzzle { level: Level, seed: u64, sea: Sea, harbor: Beach, solution: Plan }
