@@ -17,3 +17,19 @@
 5. The replay shows what really happens: each day the duck follows the current or one of my strokes.
 6. Every sea can be won, and the right corks make a winning route certain.
 7. Until I launch, I see nothing of the currents but what my corks reported.
+
+## Other rules
+
+- A patch that already has a report takes no second cork. The report is repeated for free.
+- A plan may have one stroke on each patch. A stroke is spent on the duck's first visit, and is
+  wasted if the duck never gets there.
+- A new plan replaces the old one. The duck may be launched on any plan, however uncertain.
+- Every sea needs all of its level's strokes, and its best voyage takes at least two days more than
+  the sea is wide.
+- Every sea has an eddy, and the harbor's own patch flows to the harbor. The player isn't told, and
+  hints don't rely on it: they allow any current on any patch, even two that meet head on.
+- Ink appears only when a hint is asked for. It covers a pencil mark on the same patch, and the
+  player is told once if the two disagree.
+- A loss shows one winning plan. Quitting, or the end of input, reveals nothing.
+- A run is one game, and nothing is saved. It exits with 0 however the game ends, and with 2 for a
+  bad option or input that can't be read.
