@@ -38,8 +38,6 @@ pub fn patches(width: Width) -> List<Patch> {
 
   var all = List<Patch>()
   for row in 0..width {
-    invariant every patch: Patch { all.has(patch) == (patch.column < width and patch.row < row) }
-
     for column in 0..width {
       invariant every patch: Patch {
         all.has(patch) == (patch.column < width and (patch.row, patch.column) < (row, column))

@@ -77,7 +77,6 @@ fn Search.find_sea(self, reports: Fates) -> Sea? {
   var sea = Sea { width: @width, currents: Grid.filled(Direction.north) }
   all = patches(max_width)
   for done, patch in all {
-    invariant sea.width == @width
     invariant every earlier in all[..done] {
       sea.currents.at(earlier) == @chosen_current(fates, earlier)
     }
@@ -152,10 +151,6 @@ fn Search.loose_end(self, fates: Fates) -> (Patch, Fate)? {
 
   var best: (Patch, Fate)? = none, fewest = 0
   for row in 0..max_width {
-    invariant best is not none or every earlier: Patch {
-      if earlier.row < row { @leads_on(fates, earlier) }
-    }
-
     for column in 0..max_width {
       invariant best is not none or every earlier: Patch {
         if (earlier.row, earlier.column) < (row, column) { @leads_on(fates, earlier) }
@@ -199,13 +194,6 @@ fn Search.complete(self, fates: Fates) -> Fates? {
       var more = copy fates
       more.set(next, later)
       if @complete(more) is some(whole) { return whole }
-      prove every sea: Sea {
-        if @accepts(sea, fates) { sea.currents.at(patch) != current }
-      } by {
-        consequence_holds(self, sea, fates, patch, fate)
-        prove not @accepts(sea, more)
-      }
-    } else {
       prove every sea: Sea {
         if @accepts(sea, fates) { sea.currents.at(patch) != current }
       } by {

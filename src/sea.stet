@@ -59,10 +59,13 @@ pub fn Sea.drift(self, from: Patch) -> Fate {
   var crossed = Grid.filled(false), here = from, days = 0
   while not crossed.at(here) {
     invariant days >= 0 and (crossed.at(from) or here == from)
+
+    // Wherever a cork from here would land, ours lands too, `days` later.
     invariant every beach: Beach, rest: Days {
       if lands(self, here, beach, rest.count) { lands(self, from, beach, days + rest.count) }
     }
 
+    // Once the cork is back on a crossed patch, those patches are a trap.
     invariant every patch: Patch {
       if crossed.at(patch) {
         @downstream(patch) is some(next) and (crossed.at(next) or next == here)
@@ -72,16 +75,11 @@ pub fn Sea.drift(self, from: Patch) -> Fate {
     crossed.set(here, true)
     next = @downstream(here) else {
       beach = Beach { patch: here, side: @currents.at(here) }
-      spec last = Days { count: 1 }
-      prove lands(self, here, beach, last.count)
       return :lands(beach, days + 1)
     }
 
     prove every beach: Beach, rest: Days {
       if lands(self, next, beach, rest.count) { lands(self, from, beach, days + 1 + rest.count) }
-    } by {
-      spec longer = Days { count: rest.count + 1 }
-      prove lands(self, here, beach, longer.count)
     }
 
     here = next

@@ -58,8 +58,6 @@ proof fn consequence_holds(search: Search, sea: Sea, fates: Fates, patch: Patch,
     :spreads(next, later) => has_fate(sea, next, later)
   }
 
-  prove has_fate(sea, patch, fate)
-
   if fate is :circles { keeps_circling(sea, patch) }
   if sea.downstream(patch) is some(next) {
     if fate is :lands(beach, days) {
@@ -78,13 +76,6 @@ spec fn is_chosen(search: Search, sea: Sea, fates: Fates) -> Bool {
   }
 }
 
-proof fn chosen_current_leads_on(search: Search, sea: Sea, fates: Fates, from: Patch, fate: Fate) {
-  require is_chosen(search, sea, fates), fates.at(from) == fate
-  claim search.consequence(fates, from, fate, sea.currents.at(from)) is :nothing_new
-
-  prove search.leads_on(fates, from)
-}
-
 proof fn lands_as_written(search: Search, sea: Sea, fates: Fates, from: Patch, days: Int) {
   require is_chosen(search, sea, fates)
   claim if fates.at(from) is some(:lands(beach, written)) and written == days {
@@ -93,11 +84,8 @@ proof fn lands_as_written(search: Search, sea: Sea, fates: Fates, from: Patch, d
 
   decreases days
 
-  if fates.at(from) is some(fate) {
-    chosen_current_leads_on(search, sea, fates, from, fate)
-    if days > 1 and sea.downstream(from) is some(next) {
-      lands_as_written(search, sea, fates, next, days - 1)
-    }
+  if days > 1 and sea.downstream(from) is some(next) {
+    lands_as_written(search, sea, fates, next, days - 1)
   }
 }
 
@@ -106,7 +94,6 @@ proof fn circles_as_written(search: Search, sea: Sea, fates: Fates, from: Patch,
   claim is_afloat(sea, from, days)
   decreases days
 
-  chosen_current_leads_on(search, sea, fates, from, :circles)
   if days >= 1 and sea.downstream(from) is some(next) {
     circles_as_written(search, sea, fates, next, days - 1)
   }
@@ -126,9 +113,5 @@ proof fn chosen_currents_fit(search: Search, sea: Sea, fates: Fates) {
         circles_as_written(search, sea, fates, patch, days.count)
       }
     }
-  }
-
-  if search.banned is some((patch, _)) and fates.at(patch) is some(fate) {
-    chosen_current_leads_on(search, sea, fates, patch, fate)
   }
 }
