@@ -26,8 +26,8 @@
 - A new plan replaces the old one. The duck may be launched on any plan, however uncertain.
 - Every sea needs all of its level's strokes, and its best voyage takes at least two days more than
   the sea is wide.
-- Every sea has an eddy, and the harbor's own patch flows to the harbor. The player isn't told, and
-  hints don't rely on it: they allow any current on any patch, even two that meet head on.
+- Every sea has an eddy, and the harbor's own patch flows to the harbor. The player isn't told,
+  and hints don't rely on it: they allow any current on any patch, even two that meet head on.
 - Ink appears only when a hint is asked for. It covers a pencil mark on the same patch, and the
   player is told once if the two disagree.
 - A loss shows one winning plan. Quitting, or the end of input, reveals nothing.
