@@ -15,8 +15,29 @@ pub data Patch { column: Coordinate, row: Coordinate }
 // The shore that lies on one side of a coastal patch.
 pub data Beach { patch: Patch, side: Direction }
 
+// The column and row that lie one step from a patch, whether or not they're on the sea.
+spec fn step_from(patch: Patch, direction: Direction) -> (Int, Int) {
+  match direction {
+    :north => (patch.column, patch.row - 1)
+    :east => (patch.column + 1, patch.row)
+    :south => (patch.column, patch.row + 1)
+    :west => (patch.column - 1, patch.row)
+  }
+}
+
 // Returns the next patch in a direction, or none if there's a beach there.
 pub fn Patch.neighbor(self, direction: Direction, width: Width) -> Patch? {
+  spec step = step_from(self, direction)
+  claim if result is some(next) { (next.column, next.row) == step }
+  claim if @is_within(width) {
+    (result is not none) == (0 <= step.0 < width and 0 <= step.1 < width)
+  }
+
+  // Nothing jumps a patch or leaves the sea without landing.
+  claim if @is_within(width) and result is some(next) {
+    next.is_within(width) and @distance_to(next) == 1
+  }
+
   match direction {
     :north => if @row > 0 { Patch { ..self, row: @row - 1 } } else { none }
     :east => if @column + 1 < width { Patch { ..self, column: @column + 1 } } else { none }
@@ -54,10 +75,19 @@ pub fn patches(width: Width) -> List<Patch> {
 // corner.
 pub type Grid<T: Plain> { cells: [T; max_patches] }
 
-pub fn Grid.filled<T: Plain>(value: T) -> Grid<T> { Grid { cells: [value; max_patches] } }
+pub fn Grid.filled<T: Plain>(value: T) -> Grid<T> {
+  claim every patch: Patch { identical(result.at(patch), value) }
+
+  Grid { cells: [value; max_patches] }
+}
 
 pub fn Grid.at(self, patch: Patch) -> T { @cells[patch.row * max_width + patch.column] }
 
 pub fn Grid.set(edit self, patch: Patch, value: T) {
+  // No two patches share a cell.
+  claim every other: Patch {
+    identical(@at(other), if other == patch { value } else { (old self).at(other) })
+  }
+
   @cells[patch.row * max_width + patch.column] = value
 }
