@@ -23,9 +23,14 @@ pub type Game { puzzle: Puzzle, pub readonly chart: Chart }
     if @chart.ink.at(patch) is some(arrow) { arrow == @puzzle.sea.currents.at(patch) }
   }
 
-  claim if @chart.plan is some(plan) {
-    @chart.level.is_launch_point(plan.start) and plan.strokes.size <= @chart.level.strokes
+  // Whichever move put it there, ink shows only what the reports force.
+  claim every patch: Patch {
+    if @chart.ink.at(patch) is some(arrow) {
+      is_forced(@chart.level.width, @chart.reports, patch, arrow)
+    }
   }
+
+  claim if @chart.plan is some(plan) { @chart.level.allows(plan) }
 
 pub type Refusal =
   | no_corks_left
@@ -41,18 +46,33 @@ pub fn Outcome.is_won(self) -> Bool { @voyage.ending == :ashore(@puzzle.harbor) 
 
 pub fn Game.new(puzzle: Puzzle) -> Game {
   require puzzle.sea.width == puzzle.level.width
+  claim identical(result.puzzle, puzzle)
+
+  // The chart starts blank.
+  claim result.chart.corks.is_empty() and result.chart.plan is none
+  claim every patch: Patch { result.chart.arrow_at(patch) is none }
 
   Game { puzzle, chart: Chart { level: puzzle.level, harbor: puzzle.harbor } }
 }
 
 pub fn Game.release_cork(edit self, patch: Patch) -> Fate {
   require patch.is_within(@chart.level.width)
-  claim fails == ((old @chart).corks.has(patch) or (old @chart).corks_left() == 0)
+  claim fails == ((old @chart).corks.has(patch) or (old @chart).corks.size == @chart.level.corks)
   claim if fails { identical(self, old self) }
+  claim if fails :already_released(named, fate) {
+    named == patch and has_fate(@puzzle.sea, patch, fate)
+  }
+
   claim if succeeds {
     has_fate(@puzzle.sea, patch, result)
       and @chart.reports.at(patch) == result
       and @chart.corks == old @chart.corks + [patch]
+  }
+
+  // The other reports, the ink, the pencil marks and the plan stay as they were.
+  claim identical(@chart, Chart { ..old @chart, corks: @chart.corks, reports: @chart.reports })
+  claim every other: Patch {
+    other == patch or @chart.reports.at(other) == (old @chart).reports.at(other)
   }
 
   if @chart.reports.at(patch) is some(known) { fail Refusal.already_released(patch, known) }
@@ -86,11 +106,16 @@ pub fn Game.hint(edit self) {
 // Pencils in an arrow, or with none, erases one.
 pub fn Game.pencil(edit self, patch: Patch, arrow: Direction?) {
   claim identical(@chart, Chart { ..old @chart, pencil: @chart.pencil })
+  claim @chart.pencil.at(patch) == arrow
+  claim every other: Patch {
+    other == patch or @chart.pencil.at(other) == (old @chart).pencil.at(other)
+  }
 
   @chart.pencil.set(patch, arrow)
 }
 
 pub fn Game.set_plan(edit self, plan: Plan) {
+  claim succeeds == @chart.level.allows(plan)
   claim if fails { identical(self, old self) }
   claim if succeeds { identical(@chart, Chart { ..old @chart, plan }) }
 
@@ -99,6 +124,17 @@ pub fn Game.set_plan(edit self, plan: Plan) {
 }
 
 fn plan_refusal(level: Level, plan: Plan) -> Refusal? {
+  claim (result is none) == level.allows(plan)
+
+  // The reason that it gives is a real fault of the plan.
+  claim match result {
+    none => true
+    some(:not_a_launch_point) => plan.start.column != 0 or plan.start.row >= level.width
+    some(:too_many_strokes) => plan.strokes.size > level.strokes
+    some(:two_strokes_at(patch)) => plan.strokes.count(stroke => stroke.patch == patch) > 1
+    some(_) => false
+  }
+
   if not level.is_launch_point(plan.start) { return :not_a_launch_point }
   if plan.strokes.size > level.strokes { return :too_many_strokes }
   for stroke in plan.strokes {

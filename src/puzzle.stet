@@ -20,6 +20,15 @@ pub fn Level.is_launch_point(self, patch: Patch) -> Bool {
   patch.column == 0 and patch.is_within(@width)
 }
 
+// The plan starts on the west coast, and has no more strokes than the level gives, each on a patch
+// of its own.
+pub spec fn Level.allows(self, plan: Plan) -> Bool {
+  plan.start.column == 0
+    and plan.start.row < @width
+    and plan.strokes.size <= @strokes
+    and plan.has_one_stroke_per_patch()
+}
+
 // Grows seas until one makes a good puzzle.
 pub fn deal(level: Level, seed: u64) -> Puzzle {
   claim result.level == level and result.sea.width == level.width

@@ -15,6 +15,12 @@ pub type Ending = ashore(Beach) | circles(first_leg: Size)
 
 pub data Voyage { legs: List<Leg>, ending: Ending }
 
+pub spec fn Plan.has_one_stroke_per_patch(self) -> Bool {
+  every later, stroke in @strokes {
+    every earlier in 0..later { @strokes[earlier].patch != stroke.patch }
+  }
+}
+
 pub fn Plan.stroke_at(self, patch: Patch) -> Direction? {
   claim if result is some(direction) { @strokes.has(Stroke { patch, direction }) }
   claim if result is none {
