@@ -3,8 +3,9 @@ import ./chart { Chart }
 import ./geometry { Direction, Patch }
 import ./hints { certain_arrows, fits, is_forced }
 import ./puzzle { Level, Puzzle }
+import ./rehearsal { all_certain, forecast, rehearsal_lines }
 import ./sea { Fate, has_fate }
-import ./voyage { Plan, Voyage, is_true_voyage, sail }
+import ./voyage { Plan, Voyage, has_one_voyage, is_true_voyage, sail }
 
 pub type Game { puzzle: Puzzle, pub readonly chart: Chart }
   // Nothing that the player does changes the sea.
@@ -154,4 +155,24 @@ pub fn Game.launch(self) -> Outcome {
 
   plan = @chart.plan else fail Refusal.no_plan
   Outcome { puzzle: @puzzle, voyage: sail(@puzzle.sea, plan) }
+}
+
+// Once a plan has been called certain, its launch goes just as it was rehearsed, day by day,
+// whatever else the player does in between.
+pub proof fn certain_plan_comes_true(planned: Game, launched: Game, plan: Plan) {
+  require identical(launched.puzzle, planned.puzzle), launched.chart.plan == plan
+  claim if rehearsal_lines(planned.chart, plan) returns lines
+      and lines.has(all_certain)
+      and launched.launch() returns outcome {
+    forecast(planned.chart, plan) is :whole(rehearsed, _)
+      and outcome.voyage == rehearsed
+      and outcome.is_won() == (rehearsed.ending == :ashore(planned.chart.harbor))
+  }
+
+  if forecast(planned.chart, plan) returns told
+      and told is :whole(rehearsed, guesses)
+      and guesses.is_empty()
+      and launched.launch() returns outcome {
+    has_one_voyage(planned.puzzle.sea, plan, rehearsed, outcome.voyage)
+  }
 }

@@ -1,47 +1,129 @@
 // Tries a plan on the player's own arrows, so that a slip shows before the only duck is launched.
 import ./chart { Chart }
-import ./geometry { Direction, Grid, Patch, patches }
+import ./geometry { Direction, Grid, Patch, max_width, patches }
 import ./notation { arrow, beach_name, patch_name }
 import ./sea { Sea }
-import ./voyage { Leg, Plan, sail }
+import ./voyage { Leg, Plan, Voyage, follows, is_true_voyage, sail }
 
-pub fn rehearse(chart: Chart, plan: Plan) -> Text {
-  // A blank patch can be given any current, since the story stops where the duck drifts on one.
-  var imagined = Sea { width: chart.level.width, currents: Grid.filled(Direction.north) }
-  for patch in patches(imagined.width) {
-    if chart.arrow_at(patch) is some(current) { imagined.currents.set(patch, current) }
+pub const all_certain = "Every current on the way is certain."
+
+// What the chart says that a plan will do. `guesses` are where the duck drifts on a pencil mark.
+pub type Forecast =
+  | partial(legs: List<Leg>, blank: Patch)
+  | whole(voyage: Voyage, guesses: List<Patch>)
+
+// The sea has every inked arrow, and the penciled ones on these patches.
+spec fn bears_out(sea: Sea, chart: Chart, guesses: [Patch]) -> Bool {
+  sea.width == chart.level.width and every patch: Patch {
+    if chart.ink.at(patch) is some(certain) {
+      sea.currents.at(patch) == certain
+    } else if guesses.has(patch) {
+      sea.currents.at(patch) == chart.pencil.at(patch)
+    }
+  }
+}
+
+spec fn has_every_arrow(sea: Sea, chart: Chart) -> Bool {
+  sea.width == chart.level.width and every patch: Patch {
+    if chart.arrow_at(patch) is some(current) { sea.currents.at(patch) == current }
+  }
+}
+
+pub fn forecast(chart: Chart, plan: Plan) -> Forecast {
+  // Unless one of the guesses that it names is wrong, this is what will happen.
+  claim if result is :whole(voyage, guesses) {
+    every sea: Sea {
+      if bears_out(sea, chart, guesses) { is_true_voyage(sea, plan, voyage) }
+    }
   }
 
-  voyage = sail(imagined, plan)
+  // If the chart is right, the duck gets as far as the blank patch in just this way.
+  claim if result is :partial(legs, blank) {
+    (if legs.last() is some(last) {
+      last.next_patch(chart.level.width) == blank
+    } else {
+      plan.start == blank
+    })
+      and every sea: Sea {
+        if has_every_arrow(sea, chart) { follows(sea, plan, legs) }
+      }
+  }
+
+  // It raises no needless doubt.
+  claim match result {
+    :partial(_, blank) => chart.ink.at(blank) is none and chart.pencil.at(blank) is none
+    :whole(voyage, guesses) => every patch in guesses {
+      chart.ink.at(patch) is none
+        and chart.pencil.at(patch) is not none
+        and any leg in voyage.legs { leg.from == patch and not leg.is_paddled }
+    }
+  }
+
+  voyage = sail(imagined_sea(chart), plan)
   legs = voyage.legs
   if legs.find_where(leg => not leg.is_paddled and chart.arrow_at(leg.from) is none) is some(day) {
-    return "By your chart: {track(legs[..day])}{patch_name(legs[day].from)}, which has no arrow yet."
+    return :partial(legs[..day], legs[day].from)
   }
 
-  ending: Text = match voyage.ending {
-    :ashore(beach) if beach == chart.harbor => "the harbor"
-    :ashore(beach) => "beach {beach_name(beach, imagined.width)}"
-    :circles(first) => "{patch_name(legs[first].from)} again, forever"
-  }
-
-  var lines: List<Text> = ["By your chart: {track(legs)}{ending}."]
   guesses =
     legs.filter(leg => not leg.is_paddled and chart.ink.at(leg.from) is none).map(leg => leg.from)
-  lines.push(
-    if guesses.is_empty() {
-      "Every current on the way is certain."
-    } else {
-      "That relies on your pencil at {names(guesses)}."
-    }
-  )
+  :whole(voyage, guesses)
+}
 
-  missed =
-    plan.strokes.map(stroke => stroke.patch).filter(patch => not legs.any(leg => leg.from == patch))
-  if not missed.is_empty() {
-    lines.push("The duck wouldn't get to paddle at {names(missed)}.")
+// A blank patch can be given any current, since a forecast stops where the duck drifts on one.
+fn imagined_sea(chart: Chart) -> Sea {
+  claim has_every_arrow(result, chart)
+
+  var currents = Grid.filled(Direction.north)
+  all = patches(max_width)
+  for done, patch in all {
+    invariant every earlier in all[..done] {
+      if chart.arrow_at(earlier) is some(current) { currents.at(earlier) == current }
+    }
+
+    if chart.arrow_at(patch) is some(current) { currents.set(patch, current) }
   }
 
-  lines.join("\n")
+  Sea { width: chart.level.width, currents }
+}
+
+pub fn rehearse(chart: Chart, plan: Plan) -> Text { rehearsal_lines(chart, plan).join("\n") }
+
+pub fn rehearsal_lines(chart: Chart, plan: Plan) -> List<Text> {
+  claim result.has(all_certain)
+    == (forecast(chart, plan) is :whole(_, guesses) and guesses.is_empty())
+
+  match forecast(chart, plan) {
+    :partial(legs, blank) => [
+      "By your chart: {track(legs)}{patch_name(blank)}, which has no arrow yet.",
+    ]
+    :whole(voyage, guesses) => {
+      var lines: List<Text> = [
+        "By your chart: {track(voyage.legs)}{destination(chart, voyage)}.",
+        if guesses.is_empty() {
+          all_certain
+        } else {
+          "That relies on your pencil at {names(guesses)}."
+        },
+      ]
+      missed = plan.strokes
+        .map(stroke => stroke.patch)
+        .filter(patch => not voyage.legs.any(leg => leg.from == patch))
+      if not missed.is_empty() {
+        lines.push("The duck wouldn't get to paddle at {names(missed)}.")
+      }
+
+      lines
+    }
+  }
+}
+
+fn destination(chart: Chart, voyage: Voyage) -> Text {
+  match voyage.ending {
+    :ashore(beach) if beach == chart.harbor => "the harbor"
+    :ashore(beach) => "beach {beach_name(beach, chart.level.width)}"
+    :circles(first) => "{patch_name(voyage.legs[first].from)} again, forever"
+  }
 }
 
 fn track(legs: [Leg]) -> Text {

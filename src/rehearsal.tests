@@ -36,3 +36,71 @@ test "a rehearsal warns of a wrong beach, a loop and a stroke that's out of reac
     The duck wouldn't get to paddle at C3.
     """
 }
+
+// What the chart has on a patch. Under ink, the pencil may point any way.
+type Marking = inked(pencil: Direction?) | penciled
+
+// Tells the real voyage a day at a time, as far as the chart can know it.
+fn expected_story(chart: Chart, plan: Plan, voyage: Voyage) -> Text {
+  var story = "By your chart: ", guesses = List<Text>()
+  for leg in voyage.legs {
+    name = patch_name(leg.from)
+    if not leg.is_paddled and chart.ink.at(leg.from) is none {
+      if chart.pencil.at(leg.from) is none { return "{story}{name}, which has no arrow yet." }
+      guesses.push_unique(name)
+    }
+
+    story.add("{name} {if leg.is_paddled { "paddle" } else { "" }}{arrow(leg.direction)} ")
+  }
+
+  story.add(match voyage.ending {
+    :ashore(shore) => if shore == chart.harbor {
+      "the harbor."
+    } else {
+      "beach {beach_name(shore, 6)}."
+    }
+    :circles(first) => "{patch_name(voyage.legs[first].from)} again, forever."
+  })
+
+  story.add(
+    if guesses.is_empty() {
+      "\nEvery current on the way is certain."
+    } else {
+      "\nThat relies on your pencil at {guesses.join(", ")}."
+    }
+  )
+
+  var missed = List<Text>()
+  for stroke in plan.strokes {
+    if not voyage.legs.any(leg => leg.is_paddled and leg.from == stroke.patch) {
+      missed.push_unique(patch_name(stroke.patch))
+    }
+  }
+
+  if not missed.is_empty() {
+    story.add("\nThe duck wouldn't get to paddle at {missed.join(", ")}.")
+  }
+
+  story
+}
+
+test "a rehearsal on a true chart tells the real voyage" (
+  currents: Grid<Direction>,
+  markings: Grid<Marking?>,
+  plan: Plan,
+) {
+  var chart = Chart { level: :ocean, harbor: beach("F1", :east) }
+  for patch in patches(6) {
+    match markings.at(patch) {
+      some(:inked(pencil)) => {
+        chart.ink.set(patch, currents.at(patch))
+        chart.pencil.set(patch, pencil)
+      }
+      some(:penciled) => chart.pencil.set(patch, currents.at(patch))
+      none => {}
+    }
+  }
+
+  expect rehearse(chart, plan)
+    == expected_story(chart, plan, sail(Sea { width: 6, currents }, plan))
+}

@@ -2,6 +2,8 @@
 import ./geometry { Beach, Direction, Patch, Width }
 import ./sea { Sea }
 
+part proofs/voyage
+
 // A move of one patch against the current, made the first time that the duck is on this patch.
 pub data Stroke { patch: Patch, direction: Direction }
 
@@ -34,7 +36,7 @@ pub fn Leg.next_patch(self, width: Width) -> Patch? { @from.neighbor(@direction,
 
 // The legs join up from the launch point. Each follows the plan on the duck's first visit to a
 // patch that has a stroke, and the current on any other day.
-spec fn follows(sea: Sea, plan: Plan, legs: [Leg]) -> Bool {
+pub spec fn follows(sea: Sea, plan: Plan, legs: [Leg]) -> Bool {
   every day, leg in legs {
     (if day == 0 {
       leg.from == plan.start
@@ -65,8 +67,21 @@ spec fn ends(sea: Sea, legs: [Leg], ending: Ending) -> Bool {
   }
 }
 
+// The duck comes back to a patch only if it has paddled since, so a loop is told just once.
+spec fn never_repeats(legs: [Leg]) -> Bool {
+  every later, leg in legs {
+    every earlier in 0..later {
+      if legs[earlier].from == leg.from {
+        any day in earlier..later { legs[day].is_paddled }
+      }
+    }
+  }
+}
+
 pub spec fn is_true_voyage(sea: Sea, plan: Plan, voyage: Voyage) -> Bool {
-  follows(sea, plan, voyage.legs) and ends(sea, voyage.legs, voyage.ending)
+  follows(sea, plan, voyage.legs)
+    and ends(sea, voyage.legs, voyage.ending)
+    and never_repeats(voyage.legs)
 }
 
 pub fn sail(sea: Sea, plan: Plan) -> Voyage {
@@ -75,6 +90,7 @@ pub fn sail(sea: Sea, plan: Plan) -> Voyage {
   var legs = List<Leg>(), here = plan.start
   loop {
     invariant follows(sea, plan, legs)
+    invariant never_repeats(legs)
     invariant if legs.last() is some(last) {
       last.next_patch(sea.width) == here
     } else {
