@@ -2,10 +2,12 @@
 import random
 import ./currents { grow_sea }
 import ./geometry { Beach, Direction, Grid, Patch, Width }
-import ./hints { certain_arrows }
+import ./hints { Fates, certain_arrows, has_one_fate, is_forced }
 import ./routes { best_plan }
-import ./sea { Fate, Sea }
+import ./sea { Fate, Sea, has_fate }
 import ./voyage { Leg, Plan, sail }
+
+part proofs/puzzle
 
 // `outlets` counts the beaches besides the harbor that the currents lead to.
 pub table Level | width: Width | corks: Size | strokes: Size | outlets: Size {
@@ -29,6 +31,32 @@ pub spec fn Level.allows(self, plan: Plan) -> Bool {
     and plan.has_one_stroke_per_patch()
 }
 
+// These are the true reports of corks from these patches, and of no others.
+pub spec fn are_reports_of(sea: Sea, corks: [Patch], reports: Fates) -> Bool {
+  every patch: Patch {
+    match reports.at(patch) {
+      some(fate) => corks.has(patch) and has_fate(sea, patch, fate)
+      none => not corks.has(patch)
+    }
+  }
+}
+
+pub spec fn forces_drifts(width: Width, reports: Fates, legs: [Leg]) -> Bool {
+  every leg in legs {
+    leg.is_paddled or is_forced(width, reports, leg.from, leg.direction)
+  }
+}
+
+// A player may release these corks, and their reports force every current that the legs drift on.
+pub spec fn is_survey(sea: Sea, legs: [Leg], supply: Int, corks: [Patch]) -> Bool {
+  corks.size <= supply
+    and corks.all_distinct(patch => patch)
+    and (every patch in corks { patch.is_within(sea.width) })
+    and every reports: Fates {
+      if are_reports_of(sea, corks, reports) { forces_drifts(sea.width, reports, legs) }
+    }
+}
+
 // Grows seas until one makes a good puzzle.
 pub fn deal(level: Level, seed: u64) -> Puzzle {
   claim result.level == level and result.sea.width == level.width
@@ -37,6 +65,11 @@ pub fn deal(level: Level, seed: u64) -> Puzzle {
   claim level.is_launch_point(result.solution.start)
     and result.solution.strokes.size <= level.strokes
   claim sail(result.sea, result.solution).ending == :ashore(result.harbor)
+
+  // The right corks make that voyage certain.
+  claim any corks: List<Patch> {
+    is_survey(result.sea, sail(result.sea, result.solution).legs, level.corks, corks)
+  }
 
   var rng = random.new(seed)
   loop {
@@ -63,11 +96,26 @@ pub fn deal(level: Level, seed: u64) -> Puzzle {
 // Looks for places to release at most `corks` corks, so that their reports force every current that
 // the voyage drifts on.
 pub fn survey(sea: Sea, legs: [Leg], corks: Size) -> List<Patch>? {
+  proved require every leg in legs {
+    leg.from.is_within(sea.width) and (leg.is_paddled or leg.direction == sea.currents.at(leg.from))
+  }
+
+  claim if result is some(released) { is_survey(sea, legs, corks, released) }
+
   var released = List<Patch>(), reports = Grid.filled<Fate?>(none)
   loop {
+    invariant are_reports_of(sea, released, reports)
+    invariant released.size <= corks and released.all_distinct(patch => patch)
+    invariant every patch in released { patch.is_within(sea.width) }
+
     certain = certain_arrows(sea.width, reports)
-    doubt = legs.first_where(leg => not leg.is_paddled and certain.at(leg.from) is none)?.from
-      else return released
+    doubt = legs.first_where(
+      leg => not leg.is_paddled and certain.at(leg.from) is none
+    )?.from else {
+      proof one_set_of_reports_will_do(sea, legs, corks, released, reports)
+      return released
+    }
+
     if released.size == corks { return none }
 
     nearby = [doubt] + Direction.all.filter_map(direction => doubt.neighbor(direction, sea.width))

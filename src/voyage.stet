@@ -86,11 +86,18 @@ pub spec fn is_true_voyage(sea: Sea, plan: Plan, voyage: Voyage) -> Bool {
 
 pub fn sail(sea: Sea, plan: Plan) -> Voyage {
   claim is_true_voyage(sea, plan, result)
+  claim if plan.start.is_within(sea.width) {
+    every leg in result.legs { leg.from.is_within(sea.width) }
+  }
 
   var legs = List<Leg>(), here = plan.start
   loop {
     invariant follows(sea, plan, legs)
     invariant never_repeats(legs)
+    invariant if plan.start.is_within(sea.width) {
+      here.is_within(sea.width) and every leg in legs { leg.from.is_within(sea.width) }
+    }
+
     invariant if legs.last() is some(last) {
       last.next_patch(sea.width) == here
     } else {

@@ -20,7 +20,7 @@ proof fn lands_once(sea: Sea, from: Patch, beach: Beach, days: Int, other: Beach
   }
 }
 
-proof fn has_one_fate(sea: Sea, from: Patch, first: Fate, second: Fate) {
+pub proof fn has_one_fate(sea: Sea, from: Patch, first: Fate, second: Fate) {
   require has_fate(sea, from, first), has_fate(sea, from, second)
   claim first == second
 
