@@ -3,9 +3,9 @@ import random
 import ./currents { grow_sea }
 import ./geometry { Beach, Direction, Grid, Patch, Width }
 import ./hints { Fates, certain_arrows, has_one_fate, is_forced }
-import ./routes { best_plan }
+import ./routes { best_plan, wins }
 import ./sea { Fate, Sea, has_fate }
-import ./voyage { Leg, Plan, sail }
+import ./voyage { Leg, Plan, Voyage, sail }
 
 part proofs/puzzle
 
@@ -59,16 +59,24 @@ pub spec fn is_survey(sea: Sea, legs: [Leg], supply: Int, corks: [Patch]) -> Boo
 
 // Grows seas until one makes a good puzzle.
 pub fn deal(level: Level, seed: u64) -> Puzzle {
-  claim result.level == level and result.sea.width == level.width
+  claim result.level == level and result.seed == seed and result.sea.width == level.width
+  claim result.harbor.side == :east and result.harbor.patch.column == level.width - 1
 
   // It can be won within the level's rules.
-  claim level.is_launch_point(result.solution.start)
-    and result.solution.strokes.size <= level.strokes
+  claim level.allows(result.solution)
+  claim every stroke in result.solution.strokes { stroke.patch.is_within(level.width) }
   claim sail(result.sea, result.solution).ending == :ashore(result.harbor)
 
   // The right corks make that voyage certain.
   claim any corks: List<Patch> {
     is_survey(result.sea, sail(result.sea, result.solution).legs, level.corks, corks)
+  }
+
+  // There's no shortcut: every win takes all the strokes, and two days more than the sea is wide.
+  claim every plan: Plan, voyage: Voyage {
+    if level.allows(plan) and wins(result.sea, result.harbor, plan, voyage) {
+      plan.strokes.size == level.strokes and voyage.legs.size >= level.width + 2
+    }
   }
 
   var rng = random.new(seed)

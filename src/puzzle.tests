@@ -22,3 +22,30 @@ test "the right corks make a winning route certain" {
     expect sail(other, puzzle.solution).ending == :ashore(puzzle.harbor)
   }
 }
+
+// The plain way to find an eddy: some patch's current leads back to it in four days, and not in
+// two.
+fn has_eddy(sea: Sea) -> Bool {
+  patches(sea.width)
+    .any(patch => carried(sea, patch, 4) == patch and carried(sea, patch, 2) != patch)
+}
+
+fn carried(sea: Sea, from: Patch, days: Int) -> Patch? {
+  var here = from
+  for _ in 0..days { here = try sea.downstream(here) }
+  here
+}
+
+test "any seed deals a sea with an eddy, whose last patch flows to the harbor" (
+  level: Level,
+  seed: u64,
+) {
+  puzzle = deal(level, seed)
+  expect has_eddy(puzzle.sea)
+  expect puzzle.sea.drift(puzzle.harbor.patch) == :lands(puzzle.harbor, 1)
+}
+
+test "the levels are as README.md lists them" {
+  expect Level.all.map(level => "{level} {level.width} {level.corks} {level.strokes}").join(", ")
+    == "bath 4 6 1, bay 5 10 2, ocean 6 15 3"
+}

@@ -32,3 +32,18 @@ test "the best plan wins, and has one stroke or none if any such plan wins" (
     }
   }
 }
+
+// The claims cover only the searches that return.
+test "the search finishes on a sea of any size, wherever the harbor is" (sea: Sea) {
+  for row in 0..sea.width {
+    harbor = Beach { patch: Patch { column: sea.width - 1, row }, side: :east }
+    expect sail(sea, best_plan(sea, harbor)).ending == :ashore(harbor)
+  }
+}
+
+test "against the current all the way, every day takes a stroke" {
+  sea = sea_of("<<<<<< <<<<<< <<<<<< <<<<<< <<<<<< <<<<<<")
+  strokes =
+    List.filled_by(6, column => Stroke { patch: Patch { column, row: 3 }, direction: :east })
+  expect best_plan(sea, beach("F4", :east)) == Plan { start: at("A4"), strokes }
+}

@@ -19,3 +19,12 @@ pub proof fn has_one_voyage(sea: Sea, plan: Plan, first: Voyage, second: Voyage)
   prove first.legs.size == second.legs.size
   prove first.legs == second.legs
 }
+
+// However often the duck comes back to a patch, it gets no more strokes than the plan has.
+pub proof fn paddles_at_most_as_planned(sea: Sea, plan: Plan, legs: [Leg]) {
+  require follows(sea, plan, legs)
+  claim legs.count(leg => leg.is_paddled) <= plan.strokes.size
+
+  spec paddled = legs.filter(leg => leg.is_paddled)
+  pigeonhole(paddled, leg => leg.from, plan.strokes.map(stroke => stroke.patch))
+}
