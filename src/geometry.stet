@@ -91,3 +91,14 @@ pub fn Grid.set(edit self, patch: Patch, value: T) {
 
   @cells[patch.row * max_width + patch.column] = value
 }
+
+// A grid holds nothing but its patches' values.
+pub proof fn grids_are_identical(first: Grid<Direction?>, second: Grid<Direction?>) {
+  require every patch: Patch { first.at(patch) == second.at(patch) }
+  claim identical(first, second)
+
+  prove every cell in 0..max_patches { first.cells[cell] == second.cells[cell] } by {
+    spec patch = Patch { column: cell % max_width, row: cell / max_width }
+    prove first.at(patch) == second.at(patch)
+  }
+}

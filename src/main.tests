@@ -14,6 +14,25 @@ test "each level can be won, and the launch ends the game" with scenarios {
   })
 }
 
+test "without corks, two seas with the same harbor print the same, but for their seeds"
+    with scenarios {
+  level = each(Level.all)
+  ending = each("", "quit\n")
+  first = deal(level, 0)
+  var seed: u64 = 1
+  while deal(level, seed).harbor != first.harbor { seed += 1 }
+  expect deal(level, seed).sea != first.sea
+
+  input = "launch\nhint\npencil A1 e s e\nplan A1 B1 s\nplan B1\nchart\nhelp\n{ending}"
+  with_tool(() => {
+    one = run_command("--level {level} --seed 0", input: input)
+    other = run_command("--level {level} --seed {seed}", input: input)
+    expect one.stdout.replace("This is sea 0 ", "This is sea {seed} ") == other.stdout
+    expect one.stderr == "" and other.stderr == ""
+    expect one.exit_code == 0 and other.exit_code == 0
+  })
+}
+
 test "each line is answered as it arrives" with scenarios {
   with_tool(() => {
     process = start_command("")

@@ -1,5 +1,5 @@
 // Helpers with which tests write patches and seas by hand.
-import ./geometry { Beach, Direction, Grid, Patch, Width }
+import ./geometry { Beach, Coordinate, Direction, Grid, Patch, Width }
 import ./puzzle { Puzzle }
 import ./sea { Sea }
 import ./voyage { Plan, Stroke }
@@ -45,5 +45,39 @@ pub fn small_puzzle() -> Puzzle {
     sea: sea_of("vv<v <>^> >v^^ ^v>^"),
     harbor: beach("D2", :east),
     solution: Plan { start: at("A3"), strokes: [Stroke { patch: at("B4"), direction: :east }] },
+  }
+}
+
+// Something that a player might type before the launch. Its patches may be off a small sea.
+pub type Move =
+  | cork(Patch)
+  | pencil(Patch, Trail)
+  | erase(Patch)
+  | erase_all
+  | hint
+  | plan(is_inland: Bool, row: Coordinate, Strokes)
+  | chart
+  | help
+  | nonsense
+
+pub type Trail = List<Direction> where 1 <= it.size <= 4
+pub type Strokes = List<Stroke> where it.size <= 4
+
+pub fn name_of(patch: Patch) -> Text { "{Char(u8('A' + patch.column))}{patch.row + 1}" }
+
+pub fn Move.line(self) -> Text {
+  match self {
+    :cork(patch) => "cork {name_of(patch)}"
+    :pencil(patch, trail) => "pencil {name_of(patch)} {trail.map(arrow => arrow.name).join(" ")}"
+    :erase(patch) => "erase {name_of(patch)}"
+    :erase_all => "erase all"
+    :hint => "hint"
+    :plan(is_inland, row, strokes) => {
+      words = strokes.map(stroke => " {name_of(stroke.patch)} {stroke.direction}")
+      "plan {if is_inland { "B" } else { "A" }}{row + 1}{words.join("")}"
+    }
+    :chart => "chart"
+    :help => "help"
+    :nonsense => "swim"
   }
 }

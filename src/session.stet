@@ -1,13 +1,16 @@
 // Turns each line that the player types into a move, and words the answer.
 import ./chart { Chart }
-import ./command { Command, Mistake, parse }
+import ./command { Command, Mark, Mistake, parse }
 import ./drawing { draw_chart }
 import ./game { Game, Refusal }
-import ./geometry { Patch, Width, patches }
+import ./geometry { Direction, Patch, Width, grids_are_identical, patches }
 import ./notation { arrow, beach_name, patch_name, plan_command }
+import ./puzzle { Puzzle }
 import ./rehearsal { rehearse }
 import ./replay { replay }
 import ./sea { Fate }
+
+part proofs/secrecy
 
 pub data Reply { text: Text, is_last: Bool = false }
 
@@ -67,11 +70,11 @@ fn perform(edit game: Game, command: Command) -> Reply {
       Reply { text: "{overview(game.chart)}\n{report(patch, fate, game.chart.level.width)}" }
     }
     :pencil(marks) => {
-      for mark in marks { game.pencil(mark.patch, mark.arrow) }
+      pencil_in(edit game, marks)
       Reply { text: overview(game.chart) + corrections(game.chart, marks.map(mark => mark.patch)) }
     }
     :erase(places) => {
-      for patch in places { game.pencil(patch, none) }
+      erase(edit game, places)
       Reply { text: overview(game.chart) }
     }
     :hint => {
@@ -89,6 +92,37 @@ fn perform(edit game: Game, command: Command) -> Reply {
     :help => Reply { text: help(game.chart) }
     :quit => Reply { text: "The duck stays in the bath, and dreams on.", is_last: true }
   }
+}
+
+// If a trail crosses itself, the later arrow stays.
+fn pencil_in(edit game: Game, marks: [Mark]) {
+  claim identical(game.chart, Chart { ..old game.chart, pencil: game.chart.pencil })
+  claim every patch: Patch {
+    game.chart.pencil.at(patch) == penciled_at(old game.chart, marks, patch)
+  }
+
+  for done, mark in marks {
+    invariant every patch: Patch {
+      game.chart.pencil.at(patch) == penciled_at(old game.chart, marks[..done], patch)
+    }
+
+    game.pencil(mark.patch, mark.arrow)
+  }
+}
+
+spec fn penciled_at(chart: Chart, marks: [Mark], patch: Patch) -> Direction? {
+  last = marks.last() else return chart.pencil.at(patch)
+  if last.patch == patch { last.arrow } else { penciled_at(chart, marks[..marks.size - 1], patch) }
+}
+
+fn erase(edit game: Game, places: [Patch]) {
+  claim identical(game.chart, Chart { ..old game.chart, pencil: game.chart.pencil })
+  claim every patch: Patch {
+    game.chart.pencil.at(patch)
+      == if places.has(patch) { none } else { (old game.chart).pencil.at(patch) }
+  }
+
+  for patch in places { game.pencil(patch, none) }
 }
 
 fn overview(chart: Chart) -> Text {

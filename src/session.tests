@@ -1,4 +1,7 @@
-import ./samples { sea_of, small_puzzle }
+import ./geometry { Beach, Grid }
+import ./puzzle { Level }
+import ./samples { Move, sea_of, small_puzzle }
+import ./sea { Sea }
 
 // Plays the lines, and returns the last line of the last answer.
 fn last_answer(lines: Str) -> Text {
@@ -74,6 +77,53 @@ test "seas that give the same reports look the same until the launch" (
   for (verb, operands) in moves {
     line = "{verb.word} {operands.words}"
     expect respond(edit first, line) == respond(edit second, line)
+  }
+}
+
+// Changes as much of the sea as it can without changing these corks' reports. It takes each bend
+// the other way round if it can, so that even the corks' own tracks differ.
+fn twin_of(sea: Sea, corks: [Patch], wanted: Grid<Direction>) -> Sea {
+  var twin = copy sea
+  for patch in patches(sea.width) {
+    var rerouted = copy twin, turned = copy twin
+    if twin.downstream(patch) is some(next)
+        and patch.neighbor(twin.currents.at(next), sea.width) is some(corner) {
+      rerouted.currents.set(patch, twin.currents.at(next))
+      rerouted.currents.set(corner, twin.currents.at(patch))
+    }
+
+    turned.currents.set(patch, wanted.at(patch))
+    if [rerouted, turned].first_where(
+      other => other != twin and corks.all(cork => other.drift(cork) == sea.drift(cork))
+    ) is some(other) {
+      twin = other
+    }
+  }
+
+  twin
+}
+
+test "on every level, any two seas that give the same reports look the same from the welcome on" (
+  level: Level,
+  currents: Grid<Direction>,
+  others: Grid<Direction>,
+  moves: List<Move>,
+) {
+  sea = Sea { width: level.width, currents }
+  corks = moves.filter_map(move => if move is :cork(patch) and patch.is_within(sea.width) {
+    patch
+  } else {
+    none
+  })
+
+  // The seas may differ for a cork that comes too late, and its refusal mustn't show that.
+  twin = twin_of(sea, Set.of(corks).keys().first_items(level.corks), others)
+  harbor = Beach { patch: Patch { column: sea.width - 1, row: 0 }, side: :east }
+  puzzle = Puzzle { ..small_puzzle(), level, sea, harbor }
+  var first = Game(puzzle), second = Game(Puzzle { ..puzzle, seed: 1, sea: twin })
+  expect welcome(first.chart) == welcome(second.chart)
+  for move in moves {
+    expect respond(edit first, move.line()) == respond(edit second, move.line())
   }
 }
 
