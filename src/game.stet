@@ -45,6 +45,9 @@ pub data Outcome { puzzle: Puzzle, voyage: Voyage }
 
 pub fn Outcome.is_won(self) -> Bool { @voyage.ending == :ashore(@puzzle.harbor) }
 
+// Lets other modules' claims speak of the puzzle, which their code can't read.
+pub spec fn Game.hidden(self) -> Puzzle { @puzzle }
+
 pub fn Game.new(puzzle: Puzzle) -> Game {
   require puzzle.sea.width == puzzle.level.width
   claim identical(result.puzzle, puzzle)

@@ -53,6 +53,10 @@ pub fn Patch.distance_to(self, other: Patch) -> Int {
 
 pub fn Patch.is_within(self, width: Width) -> Bool { @column < width and @row < width }
 
+pub spec fn Beach.is_on_coast(self, width: Width) -> Bool {
+  @patch.is_within(width) and @patch.neighbor(@side, width) is none
+}
+
 // Returns a sea's patches in reading order.
 pub fn patches(width: Width) -> List<Patch> {
   claim every patch: Patch { result.has(patch) == patch.is_within(width) }

@@ -38,12 +38,22 @@ fn beach_number(beach: Beach, width: Width) -> Int {
 }
 
 pub proof fn no_two_beaches_share_a_number(first: Beach, second: Beach, width: Width) {
-  require first.patch.is_within(width), first.patch.neighbor(first.side, width) is none
-  require second.patch.is_within(width), second.patch.neighbor(second.side, width) is none
+  require first.is_on_coast(width), second.is_on_coast(width)
   claim if first != second { beach_number(first, width) != beach_number(second, width) }
+  claim if first != second { beach_label(first, width) != beach_label(second, width) }
 }
 
-pub fn beach_name(beach: Beach, width: Width) -> Text { "#{beach_number(beach, width)}" }
+// What a beach is called, in the claims about both reports and drawings.
+pub spec fn beach_label(beach: Beach, width: Width) -> [u8] {
+  "#" + signed_decimal(beach_number(beach, width))
+}
+
+pub fn beach_name(beach: Beach, width: Width) -> Text {
+  claim result == beach_label(beach, width)
+  claim 2 <= result.size <= 3 and result.is_ascii()
+
+  "#{beach_number(beach, width)}"
+}
 
 // Writes the command that would set this plan.
 pub fn plan_command(plan: Plan) -> Text {

@@ -4,11 +4,11 @@ import ./command { Command, Mark, Mistake, parse }
 import ./drawing { draw_chart }
 import ./game { Game, Refusal }
 import ./geometry { Direction, Patch, Width, grids_are_identical, patches }
-import ./notation { arrow, beach_name, patch_name, plan_command }
+import ./notation { arrow, beach_label, beach_name, patch_name, plan_command }
 import ./puzzle { Puzzle }
 import ./rehearsal { rehearse }
 import ./replay { replay }
-import ./sea { Fate }
+import ./sea { Fate, has_fate }
 
 part proofs/secrecy
 
@@ -54,6 +54,16 @@ fn strokes(chart: Chart) -> Text {
 }
 
 pub fn respond(edit game: Game, line: Str) -> Reply? {
+  // A cork's true fate is told when it's released, and again if the player asks for it again.
+  claim if parse(line, game.chart.level.width) returns some(:cork(patch))
+      and ((old game.chart).corks.has(patch)
+        or (old game.chart).corks.size < game.chart.level.corks) {
+    game.chart.reports.at(patch) is some(fate)
+      and has_fate(game.hidden().sea, patch, fate)
+      and result is some(reply)
+      and tells(reply.text, fate, game.chart.level.width)
+  }
+
   command = parse(line, game.chart.level.width) catch Mistake(mistake) {
     return Reply { text: mistake.message }
   }
@@ -130,7 +140,23 @@ fn overview(chart: Chart) -> Text {
   "{draw_chart(chart)}\n\n{chart.corks_left().with_noun("cork", "corks")} left | {strokes(chart)} | {course}"
 }
 
+// The text ends by telling this fate, and calls the beach by the label that's drawn beside it.
+spec fn tells(text: [u8], fate: Fate, width: Width) -> Bool {
+  words: [u8] = match fate {
+    :lands(beach, days) => " on beach "
+      + beach_label(beach, width)
+      + " after "
+      + decimal_with_commas(days)
+      + if days == 1 { " day." } else { " days." }
+    :circles => " circles forever."
+  }
+
+  appears_at(text, words, text.size - words.size)
+}
+
 fn report(patch: Patch, fate: Fate, width: Width) -> Text {
+  claim tells(result, fate, width)
+
   match fate {
     :lands(beach, days) => "The cork from {patch_name(patch)} washed up on beach {beach_name(beach, width)} after {days.with_noun("day", "days")}."
     :circles => "The cork from {patch_name(patch)} circles forever."
