@@ -1,6 +1,6 @@
 import ./geometry { Grid, patches }
 import ./samples { at, beach }
-import ./puzzle
+import ./puzzle { Level }
 
 test "the chart shows reports, pencil marks, and ink over pencil" {
   var chart = Chart { level: :bath, harbor: beach("D2", :east) }
@@ -47,7 +47,7 @@ fn text_beyond(picture: Str, coast: Beach) -> Text {
 }
 
 test "on every level, the number in a report is the one drawn beside its beach" {
-  level = each(puzzle.Level.all)
+  level = each(Level.all)
   harbor = Beach { patch: Patch { column: level.width - 1, row: level.width - 1 }, side: :east }
   picture = each(
     draw_chart(Chart { level, harbor }),

@@ -53,7 +53,45 @@ fn strokes(chart: Chart) -> Text {
   chart.level.strokes.with_noun("paddle stroke", "paddle strokes")
 }
 
+// The rules don't allow the command just now.
+spec fn is_refused(chart: Chart, command: Command) -> Bool {
+  match command {
+    :cork(patch) => chart.corks.has(patch) or chart.corks.size == chart.level.corks
+    :plan(plan) => not chart.level.allows(plan)
+    :launch => chart.plan is none
+    :pencil(_) | :erase(_) | :hint | :chart | :help | :quit => false
+  }
+}
+
+// The command changed no part of the chart but its own, and nothing at all if it was refused.
+spec fn keeps_to_its_part(before: Chart, command: Command, after: Chart) -> Bool {
+  if is_refused(before, command) { return identical(after, before) }
+  match command {
+    :cork(patch) => after.corks == before.corks + [patch]
+      and identical(after, Chart { ..before, corks: after.corks, reports: after.reports })
+    :pencil(_) | :erase(_) => identical(after, Chart { ..before, pencil: after.pencil })
+    :hint => identical(after, Chart { ..before, ink: after.ink })
+    :plan(plan) => identical(after, Chart { ..before, plan })
+    :launch | :chart | :help | :quit => identical(after, before)
+  }
+}
+
 pub fn respond(edit game: Game, line: Str) -> Reply? {
+  // No line changes the sea, and one that's refused or isn't a command costs nothing.
+  claim identical(game.hidden(), (old game).hidden())
+  claim if parse(line, game.chart.level.width) returns some(command) {
+    keeps_to_its_part(old game.chart, command, game.chart)
+  } else {
+    identical(game.chart, old game.chart)
+  }
+
+  // The launch reveals the sea, so no move may follow it. Nothing else ends the game but quitting.
+  claim if parse(line, game.chart.level.width) returns some(command) {
+    result is some(reply)
+      and reply.is_last
+        == (command is :quit or (command is :launch and game.chart.plan is not none))
+  }
+
   // A cork's true fate is told when it's released, and again if the player asks for it again.
   claim if parse(line, game.chart.level.width) returns some(:cork(patch))
       and ((old game.chart).corks.has(patch)
@@ -74,6 +112,15 @@ pub fn respond(edit game: Game, line: Str) -> Reply? {
 }
 
 fn perform(edit game: Game, command: Command) -> Reply {
+  claim identical(game.hidden(), (old game).hidden())
+  claim fails == is_refused(old game.chart, command)
+  claim keeps_to_its_part(old game.chart, command, game.chart)
+
+  // The plan that's rehearsed is the one that was set.
+  claim if succeeds and command is :plan(plan) {
+    result.text.starts_with(rehearse(game.chart, plan))
+  }
+
   match command {
     :cork(patch) => {
       fate = game.release_cork(patch)
