@@ -222,7 +222,7 @@ fn describe_hint(news: [Patch]) -> Text {
 // Returns a line for each of these patches whose pencil mark disagrees with the ink that covers it.
 fn corrections(chart: Chart, places: [Patch]) -> Text {
   var lines = ""
-  for patch in places {
+  for patch in Set.of(places) {
     if chart.ink.at(patch) is some(certain)
         and chart.pencil.at(patch) is some(guess)
         and guess != certain {

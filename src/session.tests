@@ -31,6 +31,13 @@ test "a wrong mark on an inked patch is corrected once" {
   expect last_answer("cork D2; hint; pencil D2 n; pencil A1 s").starts_with("5 corks left")
 }
 
+test "a trail that crosses an inked patch twice is corrected once" {
+  var game = Game(small_puzzle())
+  for line in ["cork D2", "hint"] { _ = respond(edit game, line) }
+  reply = respond(edit game, "pencil D2 w e w") else panic("a command gets an answer")
+  expect reply.text.ends_with("no plan yet\nYou penciled ← at D2, but it's certainly →.")
+}
+
 test "each refusal says why" {
   expect last_answer("cork C3; cork C3")
     == "You tried that patch, so keep your cork. The cork from C3 circles forever."
