@@ -1,4 +1,5 @@
-import ./samples { at }
+import ./notation { arrow, plan_command }
+import ./samples { at, name_of }
 
 test "case, commas and extra spaces don't matter" {
   expect parse("  CORK\tb3 ", 4) == :cork(at("B3"))
@@ -37,4 +38,29 @@ test "a command with missing or extra words is refused" {
     "swim",
   )
   expect parse(line, 4) fails Mistake { .. }
+}
+
+test "each spelling of a direction means the way that its arrow is drawn" {
+  (spellings, drawn) =
+    each(("n north ^ ↑", "↑"), ("e east > →", "→"), ("s south v ↓", "↓"), ("w west < ←", "←"))
+  for word in spellings.words() { expect arrow(read_direction(word)) == drawn }
+}
+
+test "a name means the same patch on every sea that has it" {
+  width = each(4, 5, 6)
+  for patch in patches(6) {
+    if patch.is_within(width) {
+      expect parse("cork {name_of(patch)}", width) == :cork(patch)
+    } else {
+      expect parse("cork {name_of(patch)}", width) fails Mistake { .. }
+    }
+  }
+}
+
+test "a plan that the game prints can be typed back in" (plan: Plan) {
+  expect parse(plan_command(plan), 6) == :plan(plan)
+}
+
+test "erase takes several patches" {
+  expect parse("erase B3 c1", 4) == :erase([at("B3"), at("C1")])
 }

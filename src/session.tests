@@ -19,6 +19,11 @@ test "a report gives the beach and the days, or says that the cork circles" {
   expect last_answer("cork C3") == "The cork from C3 circles forever."
 }
 
+test "the help gives this game's harbor, corks and strokes" {
+  text = help(Game(small_puzzle()).chart)
+  expect text.contains(each("the harbor at #6,", "You have 6 corks", "with 1 paddle stroke."))
+}
+
 test "a hint names what's new, and corrects the pencil until it's erased" {
   expect last_answer("hint") == "Your reports force no new arrows."
   expect last_answer("cork D2; hint; cork D4; hint") == "Now certain: D3, D4."

@@ -22,3 +22,9 @@ for seed in 0 1 2 3 4 5 6 7 8 18446744073709551615; do
   printf '%s\nlaunch\n' "$plan" | "$PROGRAM" --level ocean --seed $seed > out
   expect_text 'You win.'
 done
+
+# A folder is input that can't be read.
+code=0
+"$PROGRAM" --seed 1 < . > /dev/null 2> out || code=$?
+[ $code -eq 2 ] || { echo "expected exit code 2, but got $code: $(cat out)"; exit 1; }
+expect_text 'bath-duck: '
