@@ -87,6 +87,8 @@ pub fn Grid.filled<T: Plain>(value: T) -> Grid<T> {
 
 pub fn Grid.at(self, patch: Patch) -> T { @cells[patch.row * max_width + patch.column] }
 
+pub spec fn Grid.count_of(self, value: T) -> Int { @cells.count(cell => identical(cell, value)) }
+
 pub fn Grid.set(edit self, patch: Patch, value: T) {
   // No two patches share a cell.
   claim every other: Patch {

@@ -37,6 +37,8 @@ pub fn certain_arrows(width: Width, reports: Fates) -> Grid<Direction?> {
     }
   }
 
+  claim terminates
+
   var certain = Grid.filled<Direction?>(none)
   example = Search { width, banned: none }.find_sea(reports) else return certain
   all = patches(width)
@@ -183,6 +185,8 @@ fn Search.complete(self, fates: Fates) -> Fates? {
       fates.at(patch) is none or whole.at(patch) == fates.at(patch)
     }
   }
+
+  decreases fates.count_of(none)
 
   (patch, fate) = @loose_end(fates) else return fates
   for tried, current in Direction.all {

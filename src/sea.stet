@@ -55,10 +55,12 @@ pub proof fn stays_in_trap(sea: Sea, region: Grid<Bool>, from: Patch, days: Int)
 // Follows a cork until it lands, or comes back to a patch that it has already crossed.
 pub fn Sea.drift(self, from: Patch) -> Fate {
   claim has_fate(self, from, result)
+  claim terminates
 
   var crossed = Grid.filled(false), here = from, days = 0
   while not crossed.at(here) {
     invariant days >= 0 and (crossed.at(from) or here == from)
+    decreases crossed.count_of(false)
 
     // Wherever a cork from here would land, ours lands too, `days` later.
     invariant every beach: Beach, rest: Days {

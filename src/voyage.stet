@@ -1,5 +1,5 @@
 // The duck's voyage: it drifts like a cork, except where the player has it paddle.
-import ./geometry { Beach, Direction, Patch, Width }
+import ./geometry { Beach, Direction, Grid, Patch, Width }
 import ./sea { Sea }
 
 part proofs/voyage
@@ -86,12 +86,33 @@ pub spec fn is_true_voyage(sea: Sea, plan: Plan, voyage: Voyage) -> Bool {
 
 pub fn sail(sea: Sea, plan: Plan) -> Voyage {
   claim is_true_voyage(sea, plan, result)
+  claim terminates
   claim if plan.start.is_within(sea.width) {
     every leg in result.legs { leg.from.is_within(sea.width) }
   }
 
   var legs = List<Leg>(), here = plan.start
+
+  // Each day takes the duck to a new patch, or to one that it hasn't drifted on since its last
+  // stroke.
+  spec var visited = Grid.filled(false)
+  spec var drifted = Grid.filled(false)
   loop {
+    decreases (visited.count_of(false), drifted.count_of(false))
+    invariant every patch: Patch {
+      if visited.at(patch) {
+        any leg in legs { leg.from == patch }
+      }
+    }
+
+    invariant every patch: Patch {
+      if drifted.at(patch) {
+        any day, leg in legs {
+          leg.from == patch and every later in day..legs.size { not legs[later].is_paddled }
+        }
+      }
+    }
+
     invariant follows(sea, plan, legs)
     invariant never_repeats(legs)
     invariant if plan.start.is_within(sea.width) {
@@ -112,6 +133,8 @@ pub fn sail(sea: Sea, plan: Plan) -> Voyage {
     stroke = if last_visit is none { plan.stroke_at(here) } else { none }
     direction = stroke else sea.currents.at(here)
     legs.push(Leg { from: here, direction, is_paddled: stroke is not none })
+    spec visited = marked(visited, here)
+    spec drifted = if stroke is none { marked(drifted, here) } else { Grid.filled(false) }
     here = here.neighbor(direction, sea.width)
       else return Voyage { legs, ending: :ashore(Beach { patch: here, side: direction }) }
   }
