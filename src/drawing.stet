@@ -94,7 +94,6 @@ fn grid_lines(width: Width, harbor: Beach, cell_at: fn(Patch) -> Cell) -> List<T
   lines.push(indent + row_of(" ", columns.map(column => Text(column_name(column)))))
   lines.push(coast_line(0, :north, width))
   for row in 0..width {
-    invariant lines.size == 2 + 3 * row
     invariant every beach: Beach {
       if beach.is_on_coast(width)
           and (beach.side == :north or (beach.side != :south and beach.patch.row < row)) {
@@ -124,9 +123,6 @@ fn coast_line(row: Coordinate, side: Direction, width: Width) -> Text {
   var line = " ".repeat(margin + 1)
   for done in 0..width {
     invariant line.size == margin + 1 + done * (cell_width + 1)
-    invariant every column in 0..done {
-      has_in_column(line, column, beach_label(Beach { patch: Patch { column, row }, side }, width))
-    }
 
     line.add("{centered(shore(done, row, side, width))} ")
   }

@@ -43,10 +43,6 @@ pub fn certain_arrows(width: Width, reports: Fates) -> Grid<Direction?> {
   example = Search { width, banned: none }.find_sea(reports) else return certain
   all = patches(width)
   for done, patch in all {
-    invariant every marked: Patch {
-      if certain.at(marked) is some(current) { is_forced(width, reports, marked, current) }
-    }
-
     invariant every blank in all[..done] {
       if certain.at(blank) is none {
         not is_forced(width, reports, blank, example.currents.at(blank))

@@ -114,7 +114,6 @@ pub fn survey(sea: Sea, legs: [Leg], corks: Size) -> List<Patch>? {
   loop {
     invariant are_reports_of(sea, released, reports)
     invariant released.size <= corks and released.all_distinct(patch => patch)
-    invariant every patch in released { patch.is_within(sea.width) }
 
     certain = certain_arrows(sea.width, reports)
     doubt = legs.first_where(

@@ -83,12 +83,10 @@ fn best_ways(sea: Sea, harbor: Beach) -> Grid<Way?> {
 
     has_improved = false
     for done, patch in all {
-      invariant are_attainable(sea, harbor, ways)
       invariant has_improved
         or every earlier in all[..done] { is_settled(sea, harbor, ways, earlier) }
 
       for tried, direction in Direction.all {
-        invariant are_attainable(sea, harbor, ways)
         invariant has_improved
           or every earlier in all[..done] { is_settled(sea, harbor, ways, earlier) }
         invariant has_improved or every earlier: Direction {

@@ -158,13 +158,7 @@ fn pencil_in(edit game: Game, marks: [Mark]) {
     game.chart.pencil.at(patch) == penciled_at(old game.chart, marks, patch)
   }
 
-  for done, mark in marks {
-    invariant every patch: Patch {
-      game.chart.pencil.at(patch) == penciled_at(old game.chart, marks[..done], patch)
-    }
-
-    game.pencil(mark.patch, mark.arrow)
-  }
+  for mark in marks { game.pencil(mark.patch, mark.arrow) }
 }
 
 spec fn penciled_at(chart: Chart, marks: [Mark], patch: Patch) -> Direction? {

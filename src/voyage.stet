@@ -115,9 +115,6 @@ pub fn sail(sea: Sea, plan: Plan) -> Voyage {
 
     invariant follows(sea, plan, legs)
     invariant never_repeats(legs)
-    invariant if plan.start.is_within(sea.width) {
-      here.is_within(sea.width) and every leg in legs { leg.from.is_within(sea.width) }
-    }
 
     invariant if legs.last() is some(last) {
       last.next_patch(sea.width) == here

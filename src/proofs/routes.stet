@@ -90,8 +90,6 @@ proof fn cost_is_lower_bound(
   if day + 1 < voyage.legs.size {
     cost_is_lower_bound(sea, harbor, ways, plan, voyage, day + 1)
   }
-
-  prove is_no_better(sea, harbor, ways, voyage.legs[day].from, voyage.legs[day].direction)
 }
 
 // There's one stroke for each patch of the route whose way leaves the current, and no other.
@@ -143,10 +141,10 @@ proof fn keeps_to_route(
   if days > 0 {
     keeps_to_route(sea, harbor, ways, route, plan, legs, days - 1)
     spec here = legs[days - 1].from
-    prove route.has(here)
     prove cost_at(ways, here).1 + days - 1 == cost_at(ways, plan.start).1
+
+    // This is a first visit, so any stroke that's planned here is taken.
     prove every earlier in 0..days - 1 { legs[earlier].from != here }
-    prove ways.at(here) is some(way) and legs[days - 1].direction == way.direction
   }
 }
 

@@ -17,7 +17,6 @@ pub proof fn has_one_voyage(sea: Sea, plan: Plan, first: Voyage, second: Voyage)
 
   same_legs(sea, plan, first.legs, second.legs, min(first.legs.size, second.legs.size))
   prove first.legs.size == second.legs.size
-  prove first.legs == second.legs
 }
 
 // However often the duck comes back to a patch, it gets no more strokes than the plan has.
