@@ -51,3 +51,10 @@ test "an eddy loses" {
     replay_of(Plan { start: at("A1"), strokes: [Stroke { patch: at("A1"), direction: :east }] })
   expect story.contains("The duck circles B1, B2, C2, C1 forever")
 }
+
+test "a patch that's crossed twice shows its first day, and its stroke" {
+  story =
+    replay_of(Plan { start: at("A2"), strokes: [Stroke { patch: at("A2"), direction: :north }] })
+  expect story.contains("Day 3: drifts west to the shore")
+  expect story.contains("│day 1* │") and not story.contains("day 3")
+}

@@ -1,5 +1,5 @@
 import ./geometry { Beach, Grid }
-import ./puzzle { Level }
+import ./puzzle { Level, deal }
 import ./samples { Move, sea_of, small_puzzle }
 import ./sea { Sea }
 
@@ -51,6 +51,27 @@ test "each refusal says why" {
   expect last_answer("plan B1") == "The duck has to start on the west coast, in column A."
   expect last_answer("plan A1 A1 e B1 e") == "The duck has only 1 paddle stroke."
   expect last_answer("launch") == "The duck needs a plan first, as in: plan A3 B3 e"
+}
+
+test "two strokes on one patch are refused by its name" {
+  var game = Game(deal(:bay, 0))
+  expect respond(edit game, "plan A1 B3 e B3 s") == Reply { text: "Give B3 only one stroke." }
+}
+
+test "a plan is called certain only once hints have inked all of its drifts" {
+  var game = Game(small_puzzle())
+  route = "By your chart: A4 ↑ A3 → B3 ↓ B4 paddle→ C4 → D4 ↑ D3 ↑ D2 → the harbor."
+  for line in ["pencil A4 n e s", "pencil C4 e", "cork C4", "cork D4", "cork B3", "hint"] {
+    _ = respond(edit game, line)
+  }
+
+  expect respond(edit game, "plan A4 B4 e")?.text
+    == "{route}\nThat relies on your pencil at A4, A3, C4.\nType launch to commit to this plan."
+
+  for line in ["cork C3", "cork A4", "hint"] { _ = respond(edit game, line) }
+  expect respond(edit game, "plan A4 B4 e")?.text
+    == "{route}\nEvery current on the way is certain.\nType launch to commit to this plan."
+  expect game.launch().is_won()
 }
 
 test "refused commands cost no cork, and keep the plan" {
