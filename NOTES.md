@@ -6,6 +6,8 @@
   The duck has to start on the west coast, with the harbor on the east, so that it stays distant.
 - When is a paddle stroke taken? Here a stroke names a patch, and not a day, since a player who
   reads a chart thinks in places.
+- Should the seed be shown before the launch? It is, so that a sea can be shared or started again.
+  A player could use it to look up the currents in a second run, which rule 7 doesn't prevent.
 
 ## Rules that must always hold
 
@@ -17,6 +19,8 @@
 5. The replay shows what really happens: each day the duck follows the current or one of my strokes.
 6. Every sea can be won, and the right corks make a winning route certain.
 7. Until I launch, I see nothing of the currents but what my corks reported.
+8. If I'm told that every current on my plan's way is certain, its launch goes just as I was told.
+9. The number in a report is the one drawn beside that beach, and beside no other.
 
 ## Other rules
 

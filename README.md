@@ -43,22 +43,52 @@ This wins the small sea above, with a guess at the last patch:
 
 ## What's proved, and what isn't
 
-Proved:
-- A cork's report has the exact beach and days that the currents give, and says that it circles
-  only if it would never land.
-- A hint marks an arrow only if every sea that fits the reports has it, so it's always the true
-  current. It also misses no such arrow.
-- No move changes the sea, and a pencil mark changes nothing but the pencil marks.
-- You never get more corks than the level allows, and a plan never has more strokes, or starts
-  outside column A. A refused cork or plan changes nothing.
-- Each day of the voyage follows your stroke, on the duck's first visit to that patch, or else the
-  current. It ends on the beach that it reaches, or in a loop that it would never leave.
-- No two beaches have the same number.
+**The sea.** It's proved that a move goes one patch in the named direction, and reaches a beach
+exactly at the coast. No line that you type changes the sea.
 
-Checked on every deal: the sea can be won within the level's rules, and some choice of corks from
-the supply makes every current on a winning route certain. Finding those corks is up to you.
+**Corks.** It's proved that a report has the exact beach and days that the currents give, and says
+that a cork circles only if it would never land. The reply to `cork` ends with those words. The
+number in it is the one drawn beside that beach, and no other beach has it. That proof stops at the
+grid's lines: trimming and joining them, passing them the level's size, and what's written inside
+each patch are only tested.
 
-Only tested: which patch lies in which direction, reading commands, the wording and drawing of
-reports, charts and replays, trying a plan on your arrows, that nothing shown before the launch gives
-the sea away, and that deals, hints and voyages finish. In trials on 20,000 seas of each level, no
-deal or hint took more than 50 ms.
+**Hints.** It's proved that an arrow is inked only if every sea that fits your reports has it,
+whatever moves you've made, so it's always the true current. A hint also misses no such arrow.
+
+**Moves.** It's proved that:
+- A cork is refused only if its patch has a report or the supply is spent, and you never get more
+  than the level allows.
+- A plan is accepted exactly when it starts in column A and has no more strokes than the level
+  allows, each on a patch of its own.
+- Penciling and erasing set just the marks that they're given.
+- Each command changes only its own part of the chart. One that's refused or isn't understood
+  changes nothing.
+
+**Plans.** It's proved that once a rehearsal says "Every current on the way is certain", launching
+that plan sails the very voyage that was rehearsed, whatever you do in between. A rehearsal that
+relies on your pencil is right if the marks that it relies on are. Spelling out the route, its end,
+those marks and any unused strokes, and joining those lines into a reply, is only tested.
+
+**The voyage.** It's proved that each day follows your stroke, on the duck's first visit to that
+patch, or else the current. It ends on the beach that it reaches, or in a loop that it would never
+leave. The replay's words and its arrows are only tested.
+
+**Fair seas.** It's proved that a sea that's dealt can be won within the level's rules, and that
+every win takes all of the strokes and at least two days more than the sea is wide. Some choice of
+corks from the supply makes every current on a winning route certain, though finding it is up to
+you. These rules are checked on every deal, which grows seas until one passes, and the proof is that
+those checks are enough. That some sea does pass, and that it has an eddy and a current into the
+harbor, is only tested.
+
+**The secret.** It's proved that two games with the same level and harbor get the same welcome, and
+the same reply to every line, until a cork's report differs or the duck is launched. That leaves out
+how long a reply takes, and the seed, which is printed so that you can play a sea again. That
+src/main.stet prints nothing else, and stops at the launch, is only tested.
+
+**Finishing.** It's proved that following a cork, sailing and working out a hint never loop forever.
+The other proofs cover the calls that return. That a deal finishes, and that nothing panics, is only
+tested. In trials on 20,000 seas of each level, no deal or hint took more than 50 ms.
+
+**Only tested,** besides the above: turning your words into a command and its marks, the names of
+patches, and the rest of the wording. src/model.tests plays generated games on every level beside a
+plain model of the rules, and compares each chart and the replay with it.
