@@ -22,9 +22,10 @@ pub data Mistake { message: Text }
 // Returns none for a blank line.
 pub fn parse(line: Str, width: Width) -> Command? {
   lowered = line.lower_ascii().replace(",", " ")
+  if lowered.is_blank() { return none }
+
   words = lowered.words().list()
   match words {
-    [] => none
     ["cork" | "c", place] => :cork(read_patch(place, width))
     ["cork" | "c", ..] => fail usage("one patch", "cork B3")
     ["pencil" | "p", place, _, ..] =>

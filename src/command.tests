@@ -8,6 +8,10 @@ test "case, commas and extra spaces don't matter" {
     == :plan(Plan { start: at("A3"), strokes: [Stroke { patch: at("B4"), direction: :east }] })
 }
 
+test "a line with nothing visible on it is blank" {
+  expect parse(each("", ", ,", "\u{200d}", " \u{a0}"), 4) is none
+}
+
 test "a pencil trail follows its own arrows" {
   expect parse("p a1 > ↓", 4)
     == :pencil([Mark { patch: at("A1"), arrow: :east }, Mark { patch: at("B1"), arrow: :south }])
