@@ -8,7 +8,7 @@ test "case, commas and extra spaces don't matter" {
     == :plan(Plan { start: at("A3"), strokes: [Stroke { patch: at("B4"), direction: :east }] })
 }
 
-test "a line with nothing visible on it is blank" {
+test "a line of commas, spaces or zero-width characters is blank" {
   expect parse(each("", ", ,", "\u{200d}", " \u{a0}"), 4) is none
 }
 
