@@ -99,12 +99,12 @@ pub fn Grid.set(edit self, patch: Patch, value: T) {
 }
 
 // A grid holds nothing but its patches' values.
-pub proof fn grids_are_identical(first: Grid<Direction?>, second: Grid<Direction?>) {
-  require every patch: Patch { first.at(patch) == second.at(patch) }
+pub proof fn grids_are_identical<T: Plain + Equal>(first: Grid<T>, second: Grid<T>) {
+  require every patch: Patch { identical(first.at(patch), second.at(patch)) }
   claim identical(first, second)
 
-  prove every cell in 0..max_patches { first.cells[cell] == second.cells[cell] } by {
+  prove every cell in 0..max_patches { identical(first.cells[cell], second.cells[cell]) } by {
     spec patch = Patch { column: cell % max_width, row: cell / max_width }
-    prove first.at(patch) == second.at(patch)
+    prove identical(first.at(patch), second.at(patch))
   }
 }

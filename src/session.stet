@@ -4,6 +4,7 @@ import ./command { Command, Mark, Mistake, parse }
 import ./drawing { draw_chart }
 import ./game { Game, Refusal }
 import ./geometry { Direction, Patch, Width, grids_are_identical, patches }
+import ./hints { certain_arrows }
 import ./notation { arrow, beach_label, beach_name, patch_name, plan_command }
 import ./puzzle { Puzzle }
 import ./rehearsal { rehearse }
@@ -69,7 +70,15 @@ spec fn keeps_to_its_part(before: Chart, command: Command, after: Chart) -> Bool
   match command {
     :cork(patch) => after.corks == before.corks + [patch]
       and identical(after, Chart { ..before, corks: after.corks, reports: after.reports })
-    :pencil(_) | :erase(_) => identical(after, Chart { ..before, pencil: after.pencil })
+      and every other: Patch {
+        other == patch or after.reports.at(other) == before.reports.at(other)
+      }
+    :pencil(marks) => identical(after, Chart { ..before, pencil: after.pencil })
+      and every patch: Patch { after.pencil.at(patch) == penciled_at(before, marks, patch) }
+    :erase(places) => identical(after, Chart { ..before, pencil: after.pencil })
+      and every patch: Patch {
+        after.pencil.at(patch) == if places.has(patch) { none } else { before.pencil.at(patch) }
+      }
     :hint => identical(after, Chart { ..before, ink: after.ink })
     :plan(plan) => identical(after, Chart { ..before, plan })
     :launch | :chart | :help | :quit => identical(after, before)
@@ -83,6 +92,11 @@ pub fn respond(edit game: Game, line: Str) -> Reply? {
     keeps_to_its_part(old game.chart, command, game.chart)
   } else {
     identical(game.chart, old game.chart)
+  }
+
+  // A hint is worked out from the reports alone.
+  claim if parse(line, game.chart.level.width) returns some(:hint) {
+    game.chart.ink == certain_arrows(game.chart.level.width, game.chart.reports)
   }
 
   // The launch reveals the sea, so no move may follow it. Nothing else ends the game but quitting.
@@ -115,6 +129,15 @@ fn perform(edit game: Game, command: Command) -> Reply {
   claim identical(game.hidden(), (old game).hidden())
   claim fails == is_refused(old game.chart, command)
   claim keeps_to_its_part(old game.chart, command, game.chart)
+
+  // What's told of a cork, or repeated in its refusal, is the report on the chart.
+  claim if succeeds and command is :cork(patch) {
+    game.chart.reports.at(patch) is some(fate) and tells(result.text, fate, game.chart.level.width)
+  }
+
+  claim if command is :cork(patch) and (old game.chart).corks.has(patch) {
+    fails :already_released(_, fate) and game.chart.reports.at(patch) == fate
+  }
 
   // The plan that's rehearsed is the one that was set.
   claim if succeeds and command is :plan(plan) {
@@ -230,6 +253,8 @@ fn corrections(chart: Chart, places: [Patch]) -> Text {
 }
 
 fn describe_refusal(chart: Chart, reason: Refusal) -> Text {
+  claim if reason is :already_released(_, fate) { tells(result, fate, chart.level.width) }
+
   match reason {
     :no_corks_left => "You have no corks left. Make a plan, and launch."
     :already_released(patch, fate) =>

@@ -30,6 +30,11 @@ pub fn stay_alike(edit first: Game, edit second: Game, line: Str) -> ProofOnly<B
   }
 
   proof grids_are_identical(first.chart.pencil, second.chart.pencil)
+
+  // Comparing the charts a part at a time keeps the search short.
+  prove first.chart.corks == second.chart.corks and first.chart.plan == second.chart.plan
+  prove first.chart.ink == second.chart.ink
+  proof grids_are_identical(first.chart.reports, second.chart.reports)
   prove identical(first.chart, second.chart)
   proof_only(identical(one, other) and identical(first.chart, second.chart))
 }
