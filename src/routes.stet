@@ -78,6 +78,7 @@ fn best_ways(sea: Sea, harbor: Beach) -> Grid<Way?> {
   var ways = Grid.filled<Way?>(none), has_improved = true
   all = patches(sea.width)
   while has_improved {
+    // Costs only fall, so each way can still be followed at no more than its cost.
     invariant are_attainable(sea, harbor, ways)
     invariant has_improved or every patch in all { is_settled(sea, harbor, ways, patch) }
 
