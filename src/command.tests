@@ -12,6 +12,12 @@ test "a line of commas, spaces or zero-width characters is blank" {
   expect parse(each("", ", ,", "\u{200d}", " \u{a0}"), 4) is none
 }
 
+test "a pasted command may have a no-break space or a direction mark" {
+  expect parse(each("cork\u{a0}B3", "cork B3\u{a0}", "\u{200e}cork B3"), 4) == :cork(at("B3"))
+}
+
+test "a line with only a direction mark is blank" { expect parse("\u{200e}", 4) is none }
+
 test "a pencil trail follows its own arrows" {
   expect parse("p a1 > ↓", 4)
     == :pencil([Mark { patch: at("A1"), arrow: :east }, Mark { patch: at("B1"), arrow: :south }])
