@@ -1,3 +1,4 @@
+import unicode
 import ./geometry { Beach, Grid }
 import ./puzzle { Level, deal }
 import ./samples { Move, sea_of, small_puzzle }
@@ -164,4 +165,30 @@ test "any line gets an answer, unless it's blank" (verb: Verb?, rest: Text) {
   var game = Game(small_puzzle())
   line = "{verb?.word else ""} {rest}"
   expect (respond(edit game, line) is none) == line.replace(",", " ").is_blank()
+}
+
+// Lists the characters that have a Unicode property.
+fn chars_with(property: Str) -> List<Char> {
+  ranges = unicode.property_ranges(property) else panic("Unicode has the property")
+  var chars = List<Char>()
+  for range in ranges.chunks(2) {
+    for code in range[0]..=range[1] { chars.push(Char.of(u32(code)) else panic("no surrogates")) }
+  }
+
+  chars
+}
+
+test "a line means what it looks like, whichever spaces and invisible characters it has" (
+  move: Move?,
+  picks: (u16, u16, u16),
+) {
+  (spaces, invisibles) = (chars_with("White_Space"), chars_with("Default_Ignorable_Code_Point"))
+  plain = " {move?.line() else ""} "
+  var pasted = copy plain
+  pasted.insert(Int(picks.0) % plain.size, "{invisibles[Int(picks.1) % invisibles.size]}")
+  pasted = pasted.replace(" ", "{spaces[Int(picks.2) % spaces.size]}")
+
+  var first = Game(small_puzzle()), second = Game(small_puzzle())
+  expect respond(edit first, plain) == respond(edit second, pasted)
+  expect first.chart == second.chart
 }
