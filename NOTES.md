@@ -35,6 +35,7 @@
 - Ink appears only when a hint is asked for. It covers a pencil mark on the same patch, and the
   player is told once if the two disagree.
 - A loss shows one winning plan. Quitting, or the end of input, reveals nothing.
-- A line with nothing but commas, spaces or zero-width characters gets no answer.
+- Commas and any of Unicode's spaces part a line's words, and invisible characters (Unicode's
+  default ignorable ones) are skipped. A line with no words gets no answer.
 - A run is one game, and nothing is saved. It exits with 0 however the game ends, and with 2 for a
   bad option or input that can't be read.

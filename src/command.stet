@@ -1,4 +1,5 @@
 // Reads a line that the player typed.
+import unicode
 import ./geometry { Direction, Patch, Width, patches }
 import ./notation { parse_direction, parse_patch, patch_name }
 import ./voyage { Plan, Stroke }
@@ -21,11 +22,10 @@ pub data Mistake { message: Text }
 
 // Returns none for a blank line.
 pub fn parse(line: Str, width: Width) -> Command? {
-  lowered = line.lower_ascii().replace(",", " ")
-  if lowered.is_blank() { return none }
-
-  words = lowered.words().list()
+  lowered = visible(line).lower_ascii().replace(",", " ")
+  words = unicode.words(lowered)
   match words {
+    [] => none
     ["cork" | "c", place] => :cork(read_patch(place, width))
     ["cork" | "c", ..] => fail usage("one patch", "cork B3")
     ["pencil" | "p", place, _, ..] =>
@@ -48,6 +48,11 @@ pub fn parse(line: Str, width: Width) -> Command? {
     ["quit"] => :quit
     else => fail Mistake { message: "That isn't a command. Type help to list them." }
   }
+}
+
+// Drops the characters that a player can't see, such as the direction marks in pasted text.
+fn visible(line: Str) -> Text {
+  unicode.split_where(line, unicode.is_default_ignorable).join("")
 }
 
 fn usage(wanted: Str, example: Str) -> Mistake {

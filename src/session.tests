@@ -164,7 +164,8 @@ test "on every level, any two seas that give the same reports look the same from
 test "any line gets an answer, unless it's blank" (verb: Verb?, rest: Text) {
   var game = Game(small_puzzle())
   line = "{verb?.word else ""} {rest}"
-  expect (respond(edit game, line) is none) == line.replace(",", " ").is_blank()
+  is_blank = line.chars.all(c => c == ',' or c.is_space() or unicode.is_default_ignorable(c))
+  expect (respond(edit game, line) is none) == is_blank
 }
 
 // Lists the characters that have a Unicode property.
