@@ -53,6 +53,14 @@ test "bytes that aren't text are just a mistake, and the end of input reveals no
   })
 }
 
+test "the game goes on after a blank line, a mistake or a refusal" with scenarios {
+  line = each("", "swim", "cork Z9", "plan B1", "launch")
+  with_tool(() => {
+    run = run_command("--seed 1", input: "{line}\nquit\n")
+    expect run.stdout.ends_with("\nThe duck stays in the bath, and dreams on.\n\n")
+  })
+}
+
 test "a bad option is refused" with scenarios {
   arguments = each("--level puddle", "--seed -1", "--seed x", "extra")
   with_tool(() => { expect run_command(arguments).exit_code == 2 })

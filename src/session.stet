@@ -104,6 +104,8 @@ pub fn respond(edit game: Game, line: Str) -> Reply? {
     result is some(reply)
       and reply.is_last
         == (command is :quit or (command is :launch and game.chart.plan is not none))
+  } else {
+    result?.is_last != true
   }
 
   // A cork's true fate is told when it's released, and again if the player asks for it again.
