@@ -71,42 +71,87 @@ fn Model.float(self, plan: Plan) -> (Fate, List<Text>) {
   (:circles, log)
 }
 
-// Makes the move, or does nothing if it's against the rules.
-fn Model.make(edit self, move: Move) {
-  match move {
-    :cork(patch) => if @has(patch) and @reports.size < @level.corks {
-      @reports[patch] = @float(Plan { start: patch, strokes: [] }).0
-    }
-    :pencil(start, trail) => if @has(start) {
-      var marks = @pencil, next: Patch? = start
-      for direction in trail {
-        here = next else return
-        marks[here] = direction
-        next = @step(here, direction)
-      }
+// A reply is the chart as it now stands with these lines below it, or has no chart and these words.
+type Expected = chart(below: List<Text>) | words(Text)
 
-      @pencil = marks
+const off_the_sea = Expected.words("Name a patch from A1 to")
+
+// Makes the move, or does nothing if it's against the rules.
+fn Model.make(edit self, move: Move) -> Expected {
+  match move {
+    :cork(patch) => @release(patch)
+    :pencil(start, trail) => @draw(start, trail)
+    :erase(patch) => {
+      _ = @pencil.swap_remove(patch)
+      if @has(patch) { :chart([]) } else { off_the_sea }
     }
-    :erase(patch) => _ = @pencil.swap_remove(patch)
-    :erase_all => @pencil = Map()
-    :hint => {
-      var reports = Grid.filled<Fate?>(none)
-      for patch, fate in @reports { reports.set(patch, fate) }
-      @ink = certain_arrows(@level.width, reports)
+    :erase_all => {
+      @pencil = Map()
+      :chart([])
     }
+    :hint => @hint()
     :plan(is_inland, row, strokes) => {
       start = Patch { column: 0, row }
       places = Set.of(strokes.map(stroke => stroke.patch))
-      is_on_sea = @has(start) and places.all(patch => @has(patch))
-      if is_on_sea
-          and not is_inland
-          and places.size == strokes.size
-          and strokes.size <= @level.strokes {
-        @plan = Plan { start, strokes }
-      }
+      if not @has(start) or not places.all(patch => @has(patch)) { return off_the_sea }
+      if is_inland { return :words("has to start on the west coast") }
+      if strokes.size > @level.strokes { return :words("has only {@level.strokes} paddle") }
+      if places.size < strokes.size { return :words("only one stroke") }
+      @plan = Plan { start, strokes }
+      :words("By your chart: {name_of(start)}")
     }
-    :chart | :help | :nonsense => {}
+    :chart => :chart([])
+    :help => :words("A bath duck dreams of the harbor")
+    :nonsense => :words("That isn't a command")
   }
+}
+
+fn Model.release(edit self, patch: Patch) -> Expected {
+  if not @has(patch) { return off_the_sea }
+  fate = @float(Plan { start: patch, strokes: [] }).0
+  report = "The cork from {name_of(patch)} " + match fate {
+    :lands(beach, days) => "washed up on beach {@label(beach)} after {days.with_noun("day")}."
+    :circles => "circles forever."
+  }
+
+  if @reports.has(patch) { return :words("keep your cork. {report}") }
+  if @reports.size == @level.corks { return :words("no corks left") }
+  @reports[patch] = fate
+  :chart([report])
+}
+
+fn Model.draw(edit self, start: Patch, trail: [Direction]) -> Expected {
+  if not @has(start) { return off_the_sea }
+  var marks = Map<Patch, Direction>(), next: Patch? = start
+  for direction in trail {
+    here = next else return :words("reaches a beach before its last arrow")
+    marks[here] = direction
+    next = @step(here, direction)
+  }
+
+  for patch, direction in marks { @pencil[patch] = direction }
+  :chart(@corrections(marks.keys()))
+}
+
+fn Model.hint(edit self) -> Expected {
+  var reports = Grid.filled<Fate?>(none)
+  for patch, fate in @reports { reports.set(patch, fate) }
+  certain = certain_arrows(@level.width, reports)
+  news = List
+    .filled_by(36, i => Patch { column: i % 6, row: i / 6 })
+    .filter(patch => certain.at(patch) is not none and @ink.at(patch) is none)
+  @ink = certain
+  if news.is_empty() { return :chart(["Your reports force no new arrows."]) }
+  :chart(["Now certain: {news.map(name_of).join(", ")}."] + @corrections(news))
+}
+
+fn Model.corrections(self, places: [Patch]) -> List<Text> {
+  places.filter_map(patch => {
+    certain = arrows[Int(try @ink.at(patch))]
+    guess = arrows[Int(try @pencil.get(patch))]
+    if guess == certain { return none }
+    "You penciled {guess} at {name_of(patch)}, but it's certainly {certain}."
+  })
 }
 
 fn Model.cell(self, patch: Patch) -> (Text, Text) {
@@ -140,12 +185,16 @@ fn cells_in(picture: Str) -> Map<Patch, (Text, Text)> {
   cells
 }
 
-fn Model.expect_chart(self, text: Str) {
+fn Model.expect_chart(self, text: Str, below: [Text]) {
   cells = cells_in(text)
   expect cells.size == @level.width * @level.width
   for patch, cell in cells { expect cell == @cell(patch) }
 
-  status = text.lines().last() else panic("a chart has lines")
+  lines = text.lines()
+  status_at = lines.find_where(line => line.contains(" left | ")) else panic("a chart has a status")
+  expect lines[status_at + 1..].join("\n") == below.join("\n")
+
+  status = lines[status_at]
   expect status.starts_with("{@level.corks - @reports.size} cork")
   course =
     @plan.map(plan => Move.plan(false, plan.start.row, plan.strokes).line()) else "no plan yet"
@@ -186,9 +235,13 @@ fn answer(edit game: Game, line: Str) -> Text {
 fn play_both(puzzle: Puzzle, moves: [Move]) -> Text {
   var game = Game(puzzle), model = Model { level: puzzle.level, currents: puzzle.sea.currents }
   for move in moves {
-    _ = answer(edit game, move.line())
-    model.make(move)
-    model.expect_chart(answer(edit game, "chart"))
+    reply = answer(edit game, move.line())
+    match model.make(move) {
+      :chart(below) => model.expect_chart(reply, below)
+      :words(words) => expect reply.contains(words) and cells_in(reply).is_empty()
+    }
+
+    model.expect_chart(answer(edit game, "chart"), [])
   }
 
   story = answer(edit game, "launch")
@@ -200,7 +253,7 @@ fn play_both(puzzle: Puzzle, moves: [Move]) -> Text {
   story
 }
 
-test "every chart and the replay show what a plain model expects" (
+test "every reply and the replay show what a plain model expects" (
   level: Level,
   currents: Grid<Direction>,
   moves: List<Move>,
@@ -210,16 +263,15 @@ test "every chart and the replay show what a plain model expects" (
   _ = play_both(Puzzle { ..small_puzzle(), level, sea, harbor }, moves)
 }
 
-// Generated moves seldom use up the corks, or win.
-test "the model agrees on a dealt sea, with a cork too many and a winning plan" {
+// Generated moves seldom use up the corks, pencil where there's ink, or win.
+test "the model agrees on a dealt sea, with guesses, a cork too many and a winning plan" {
   puzzle = deal(each(Level.all), u64(each(0..3)))
   width = puzzle.level.width
-  var moves = List.filled_by(puzzle.level.corks + 1, i => Move.cork(Patch {
-    column: 2 * i % width,
-    row: 2 * i / width,
-  }))
-
-  moves.push(:hint)
+  all = List.filled_by(width * width, i => Patch { column: i % width, row: i / width })
+  var moves = all.map(patch => Move.pencil(patch, [:east]))
+  for i in 0..=puzzle.level.corks { moves.extend([:cork(all[2 * i]), :hint]) }
+  moves.push(:cork(all[0]))
+  moves.extend(all.map(patch => Move.pencil(patch, [:south])))
   moves.push(:plan(false, puzzle.solution.start.row, puzzle.solution.strokes))
   expect play_both(puzzle, moves).contains("You win.")
 }
