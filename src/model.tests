@@ -1,10 +1,10 @@
 // A plain model of the game, written from the rules alone. It plays beside the real one, and reads
 // only what's printed. It shares no code with it but `certain_arrows`, whose answer is proved.
 import ./game { Game }
-import ./geometry { Beach, Direction, Grid, Patch }
+import ./geometry { Beach, Coordinate, Direction, Grid, Patch }
 import ./hints { certain_arrows }
 import ./puzzle { Level, Puzzle, deal }
-import ./samples { Move, name_of, small_puzzle }
+import ./samples { Move, Strokes, name_of, small_puzzle }
 import ./sea { Fate, Sea }
 import ./session { respond }
 import ./voyage { Plan }
@@ -12,8 +12,11 @@ import ./voyage { Plan }
 const arrows: [Str; 4] = ["↑", "→", "↓", "←"]
 const offsets: [(Int, Int); 4] = [(0, -1), (1, 0), (0, 1), (-1, 0)]
 
-// Three strokes part a voyage into four drifts, and none that ends can cross a patch twice.
-const longest_voyage = 4 * 36
+// Three strokes part a voyage into four drifts, and none that ends can cross a patch twice. That
+// leaves time for one more lap of a loop.
+const days_to_watch = 5 * 36
+
+data Day { from: Patch, is_paddled: Bool, line: Text }
 
 type Model {
   level: Level,
@@ -55,16 +58,17 @@ fn Model.label(self, beach: Beach) -> Text {
   "#{(coast.find(beach) else panic("it's on the coast")) + 1}"
 }
 
-// Returns how a duck ends, and a line for each of its days. A cork is a duck with no strokes.
-fn Model.float(self, plan: Plan) -> (Fate, List<Text>) {
+// Returns how a duck ends, and each of its days. A cork is a duck with no strokes.
+fn Model.float(self, plan: Plan) -> (Fate, List<Day>) {
   var strokes = Map.of(plan.strokes, stroke => (stroke.patch, stroke.direction))
-  var here = plan.start, log = List<Text>()
-  for day in 1..=longest_voyage {
+  var here = plan.start, log = List<Day>()
+  for day in 1..=days_to_watch {
     stroke = strokes.swap_remove(here)
     side = stroke else @currents.at(here)
     next = @step(here, side)
     verb = if stroke is none { "drifts" } else { "paddles" }
-    log.push("  Day {day}: {verb} {side} to {next.map(name_of) else "the shore"}")
+    line = "  Day {day}: {verb} {side} to {next.map(name_of) else "the shore"}"
+    log.push(Day { from: here, is_paddled: stroke is not none, line })
     here = next else return (:lands(Beach { patch: here, side }, day), log)
   }
 
@@ -207,7 +211,7 @@ fn Model.expect_replay(self, plan: Plan, harbor: Beach, text: Str) {
   expect text.starts_with("Splash! The duck sets out from {name_of(plan.start)}.\n")
   match fate {
     :lands(beach, days) => {
-      expect told == log
+      expect told == log.map(day => day.line)
       ending: Text = if beach == harbor {
         "bobs into the harbor of its dreams. Squeak! You win."
       } else {
@@ -217,14 +221,22 @@ fn Model.expect_replay(self, plan: Plan, harbor: Beach, text: Str) {
       expect text.contains("\nAfter {days.with_noun("day")}, the duck {ending}\n")
     }
     :circles => {
-      expect told.size >= 2 and told == log[..told.size]
-      expect text.contains("forever, still dreaming. You lose.")
+      expect told.size >= 2 and told == log[..told.size].map(day => day.line)
+      eddy = Set.of(log[told.size..].map(day => name_of(day.from))).keys()
+      expect text.contains(
+        "\nThe duck circles {eddy.join(", ")} forever, still dreaming. You lose.\n"
+      )
     }
   }
 
   cells = cells_in(text)
   expect cells.size == @level.width * @level.width
-  for patch, cell in cells { expect cell.0 == arrows[Int(@currents.at(patch))] }
+  for patch, cell in cells {
+    first_visit = log
+      .find_where(day => day.from == patch)
+      .map(i => "day {i + 1}{if log[i].is_paddled { "*" } else { "" }}")
+    expect cell.0 == arrows[Int(@currents.at(patch))] and cell.1 == (first_visit else "")
+  }
 }
 
 fn answer(edit game: Game, line: Str) -> Text {
@@ -261,6 +273,17 @@ test "every reply and the replay show what a plain model expects" (
   harbor = Beach { patch: Patch { column: level.width - 1, row: 1 }, side: :east }
   sea = Sea { width: level.width, currents }
   _ = play_both(Puzzle { ..small_puzzle(), level, sea, harbor }, moves)
+}
+
+// A launch after generated moves often has no plan.
+test "the model agrees on the replay of any voyage" (
+  currents: Grid<Direction>,
+  row: Coordinate,
+  strokes: Strokes,
+) {
+  harbor = Beach { patch: Patch { column: 5, row: 1 }, side: :east }
+  puzzle = Puzzle { ..small_puzzle(), level: :ocean, sea: Sea { width: 6, currents }, harbor }
+  _ = play_both(puzzle, [:plan(false, row, []), :plan(false, row, strokes)])
 }
 
 // Generated moves seldom use up the corks, pencil where there's ink, or win.
