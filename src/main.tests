@@ -14,6 +14,25 @@ test "each level can be won, and the launch ends the game" with scenarios {
   })
 }
 
+test "runs without a seed get different seas, and each tells how to play its own again"
+    with scenarios {
+  level = each(Level.all)
+  input = "plan A1\nlaunch\n"
+  with_tool(() => {
+    var seeds = Set<Text>()
+    for _ in 0..3 {
+      story = run_command("--level {level}", input: input).stdout
+      options = story.cut_text("To play this sea again: ").1?.trim() else panic("the game ended")
+      seed = options.words().last() else panic("the options end with a seed")
+      expect story.contains("This is sea {seed} of the {level} level.")
+      expect run_command(options, input: input).stdout == story
+      seeds.add(seed)
+    }
+
+    expect seeds.size > 1
+  })
+}
+
 test "without corks, two seas with the same harbor print the same, but for their seeds"
     with scenarios {
   level = each(Level.all)
