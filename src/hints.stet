@@ -26,11 +26,12 @@ pub spec fn is_forced(width: Width, reports: Fates, patch: Patch, current: Direc
 
 // Returns the arrows that the reports force.
 pub fn certain_arrows(width: Width, reports: Fates) -> Grid<Direction?> {
+  proved require any sea: Sea { fits(sea, width, reports) }
   claim every patch: Patch {
     if result.at(patch) is some(current) { is_forced(width, reports, patch, current) }
   }
 
-  // It misses none, provided that some sea could have given the reports.
+  // It misses none.
   claim every sea: Sea, patch: Patch {
     if fits(sea, width, reports) and patch.is_within(width) and result.at(patch) is none {
       not is_forced(width, reports, patch, sea.currents.at(patch))
@@ -40,7 +41,8 @@ pub fn certain_arrows(width: Width, reports: Fates) -> Grid<Direction?> {
   claim terminates
 
   var certain = Grid.filled<Direction?>(none)
-  example = Search { width, banned: none }.find_sea(reports) else return certain
+  example =
+    Search { width, banned: none }.find_sea(reports) else panic("a real sea gave the reports")
   all = patches(width)
   for done, patch in all {
     invariant every blank in all[..done] {
