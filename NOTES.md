@@ -7,7 +7,14 @@
 - When is a paddle stroke taken? Here a stroke names a patch, and not a day, since a player who
   reads a chart thinks in places.
 - Should the seed be shown before the launch? It is, so that a sea can be shared or started again.
-  A player could use it to look up the currents in a second run, which rule 7 doesn't prevent.
+  A player could use it to look up the currents in a second run, which rule 7 doesn't prevent:
+  losing there even prints a winning plan. The alternative is to show it only after the launch.
+- Should a refused or mistyped plan cancel the one before it? It doesn't, by rule 4, and the
+  refusal doesn't mention it, so a `launch` straight afterward commits the duck to the old plan. The
+  alternatives are to repeat the old plan in the refusal, or to have `launch` ask first.
+- Should good play always be enough to win? Rule 6 promises only that the right corks exist, and
+  they're found with the currents in view. Corks on random uninked patches make a win certain on
+  about one sea in eight, so a player may have to guess. More corks would make that rarer.
 
 ## Rules that must always hold
 
@@ -37,5 +44,6 @@
 - A loss shows one winning plan. Quitting, or the end of input, reveals nothing.
 - Commas and any of Unicode's spaces part a line's words, and invisible characters (Unicode's
   default ignorable ones) are skipped. A line with no words gets no answer.
-- A run is one game, and nothing is saved. It exits with 0 however the game ends, and with 2 for a
-  bad option or input that can't be read.
+- A run is one game, and nothing is saved. It exits with 0 however the game ends, with 2 for a bad
+  option or input that can't be read, with 101 if output can't be written, and with 141 if its pipe
+  is closed.

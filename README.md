@@ -54,6 +54,7 @@ each patch are only tested.
 
 **Hints.** It's proved that an arrow is inked only if every sea that fits your reports has it,
 whatever moves you've made, so it's always the true current. A hint also misses no such arrow.
+Drawing the ink, and the "Now certain" line that names it, are only tested.
 
 **Moves.** It's proved that:
 - A cork is refused only if its patch has a report or the supply is spent, and you never get more
@@ -63,6 +64,7 @@ whatever moves you've made, so it's always the true current. A hint also misses 
 - Penciling and erasing set just the marks that they're given.
 - Each command changes only its own part of the chart. One that's refused or isn't understood
   changes nothing.
+- No reply is marked as the game's last but those to `quit` and to the launch of a plan.
 
 **Plans.** It's proved that once a rehearsal says "Every current on the way is certain", launching
 that plan sails the very voyage that was rehearsed, whatever you do in between. A rehearsal that
@@ -83,12 +85,14 @@ harbor, is only tested.
 **The secret.** It's proved that two games with the same level and harbor get the same welcome, and
 the same reply to every line, until a cork's report differs or the duck is launched. That leaves out
 how long a reply takes, and the seed, which is printed so that you can play a sea again. That
-src/main.stet prints nothing else, and stops at the launch, is only tested.
+src/main.stet prints nothing else, and stops at the last reply, is only tested.
 
 **Finishing.** It's proved that following a cork, sailing and working out a hint never loop forever.
 The other proofs cover the calls that return. That a deal finishes, and that nothing panics, is only
-tested. In trials on 20,000 seas of each level, no deal or hint took more than 50 ms.
+tested. In trials on 50,000 seas of each level, the slowest deal took about 50 ms. A hint's search
+has no proved limit on its time: a hunt for the worst corks on the ocean found one of about 0.3 s.
 
 **Only tested,** besides the above: turning your words into a command and its marks, the names of
 patches, and the rest of the wording. src/model.tests plays generated games on every level beside a
-plain model of the rules, and compares each chart and the replay with it.
+plain model of the rules, and compares the replay, each chart and the lines below it with the
+model's.

@@ -4,7 +4,7 @@ import ./sea { Sea }
 
 part proofs/voyage
 
-// A move of one patch against the current, made the first time that the duck is on this patch.
+// A move of one patch in place of the drift, made the first time that the duck is on this patch.
 pub data Stroke { patch: Patch, direction: Direction }
 
 pub data Plan { start: Patch, strokes: List<Stroke> }
