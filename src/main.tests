@@ -80,6 +80,70 @@ test "the game goes on after a blank line, a mistake or a refusal" with scenario
   })
 }
 
+// Plays a game, and returns each answer that follows the welcome.
+fn answers(options: Str, input: Str) -> List<Text> {
+  run = run_command(options, input: input)
+  expect run.exit_code == 0
+  run.stdout.trim_end().split_text("\n\n\n").map(answer => Text(answer))[1..]
+}
+
+test "a mistyped plan is told that the old one stands, and the launch sails that" with scenarios {
+  input = "plan A1\nplan A1 C1 r\npaln A1 C1 e\np A1 C1 e\nlaunch A1 C1 e\nlaunch\n"
+  with_tool(() => {
+    told = answers("--level bath --seed 77", input)
+    expect told[1..5] == [
+      "A direction is n, e, s or w, with a space before it.\nYour plan is still: plan A1",
+      "That isn't a command. Type help to list them.\nYour plan is still: plan A1",
+      "A direction is n, e, s or w, with a space before it.\nYour plan is still: plan A1",
+      "Set your course with plan, and then type launch by itself.\nYour plan is still: plan A1",
+    ]
+    expect told[5] == answers("--level bath --seed 77", "plan A1\nlaunch\n")[1]
+  })
+}
+
+test "the plan that stands is the last one accepted, spelled as below the chart" with scenarios {
+  input = "plan A1\nPLAN a1, c1 e\nplan B1\n\nplan A1 C1 e D1 e\nplan\nlaunch\n"
+  reminder = "Your plan is still: plan A1 C1 east"
+  with_tool(() => {
+    told = answers("--level bath --seed 77", input)
+    expect told[2..5] == [
+      "The duck has to start on the west coast, in column A.\n{reminder}",
+      "The duck has only 1 paddle stroke.\n{reminder}",
+      "Give a launch point, then a patch and a direction for each stroke, as in: plan A3 B3 e\n{reminder}",
+    ]
+    expect told[5].contains("You win.")
+  })
+}
+
+test "any command's refusal names the plan, but only once there is one" with scenarios {
+  input = "plan B1\npaln A3\nlaunch\nplan A3 C3 n B3 e\nplan A2 B2 e B2 s\ncork F1\nerase\nquit\n"
+  reminder = "Your plan is still: plan A3 C3 north B3 east"
+  with_tool(() => {
+    told = answers("--level bay --seed 3", input)
+    expect told[..3] == [
+      "The duck has to start on the west coast, in column A.",
+      "That isn't a command. Type help to list them.",
+      "The duck needs a plan first, as in: plan A3 B3 e",
+    ]
+    expect told[4..] == [
+      "Give B2 only one stroke.\n{reminder}",
+      "Name a patch from A1 to E5.\n{reminder}",
+      "Give some patches, or all, as in: erase B3 C3\n{reminder}",
+      "The duck stays in the bath, and dreams on.",
+    ]
+  })
+}
+
+test "a cork too many names the plan, but a repeated one ends with its report" with scenarios {
+  input = "plan A1 C1 e\nc C2\nc A1\nc A2\nc D1\nc B3\nc D4\ncork B4\ncork A2\n"
+  with_tool(() => {
+    expect answers("--level bath --seed 77", input)[7..] == [
+      "You have no corks left. Make a plan, and launch.\nYour plan is still: plan A1 C1 east",
+      "You tried that patch, so keep your cork. The cork from A2 circles forever.",
+    ]
+  })
+}
+
 test "a bad option is refused" with scenarios {
   arguments = each("--level puddle", "--seed -1", "--seed x", "extra")
   with_tool(() => { expect run_command(arguments).exit_code == 2 })
