@@ -76,9 +76,10 @@ fn Model.float(self, plan: Plan) -> (Fate, List<Day>) {
 }
 
 // A reply is the chart as it now stands with these lines below it, or has no chart and these words.
-type Expected = chart(below: List<Text>) | words(Text)
+// A refusal has its reason on one line, and any plan that stands on the next.
+type Expected = chart(below: List<Text>) | words(Text) | refusal(reason: Text)
 
-const off_the_sea = Expected.words("Name a patch from A1 to")
+const off_the_sea = Expected.refusal("Name a patch from A1 to")
 
 // Makes the move, or does nothing if it's against the rules.
 fn Model.make(edit self, move: Move) -> Expected {
@@ -98,15 +99,15 @@ fn Model.make(edit self, move: Move) -> Expected {
       start = Patch { column: 0, row }
       places = Set.of(strokes.map(stroke => stroke.patch))
       if not @has(start) or not places.all(patch => @has(patch)) { return off_the_sea }
-      if is_inland { return :words("has to start on the west coast") }
-      if strokes.size > @level.strokes { return :words("has only {@level.strokes} paddle") }
-      if places.size < strokes.size { return :words("only one stroke") }
+      if is_inland { return :refusal("has to start on the west coast") }
+      if strokes.size > @level.strokes { return :refusal("has only {@level.strokes} paddle") }
+      if places.size < strokes.size { return :refusal("only one stroke") }
       @plan = Plan { start, strokes }
       :words("By your chart: {name_of(start)}")
     }
     :chart => :chart([])
     :help => :words("A bath duck dreams of the harbor")
-    :nonsense => :words("That isn't a command")
+    :nonsense => :refusal("That isn't a command")
   }
 }
 
@@ -119,7 +120,7 @@ fn Model.release(edit self, patch: Patch) -> Expected {
   }
 
   if @reports.has(patch) { return :words("keep your cork. {report}") }
-  if @reports.size == @level.corks { return :words("no corks left") }
+  if @reports.size == @level.corks { return :refusal("no corks left") }
   @reports[patch] = fate
   :chart([report])
 }
@@ -128,7 +129,7 @@ fn Model.draw(edit self, start: Patch, trail: [Direction]) -> Expected {
   if not @has(start) { return off_the_sea }
   var marks = Map<Patch, Direction>(), next: Patch? = start
   for direction in trail {
-    here = next else return :words("reaches a beach before its last arrow")
+    here = next else return :refusal("reaches a beach before its last arrow")
     marks[here] = direction
     next = @step(here, direction)
   }
@@ -189,6 +190,10 @@ fn cells_in(picture: Str) -> Map<Patch, (Text, Text)> {
   cells
 }
 
+fn Model.course(self) -> Text? {
+  @plan.map(plan => Move.plan(false, plan.start.row, plan.strokes).line())
+}
+
 fn Model.expect_chart(self, text: Str, below: [Text]) {
   cells = cells_in(text)
   expect cells.size == @level.width * @level.width
@@ -200,9 +205,13 @@ fn Model.expect_chart(self, text: Str, below: [Text]) {
 
   status = lines[status_at]
   expect status.starts_with("{@level.corks - @reports.size} cork")
-  course =
-    @plan.map(plan => Move.plan(false, plan.start.row, plan.strokes).line()) else "no plan yet"
-  expect status.ends_with("| {course}")
+  expect status.ends_with("| {@course() else "no plan yet"}")
+}
+
+fn Model.expect_refusal(self, text: Str, reason: Str) {
+  (first, rest) = text.cut('\n')
+  expect first.contains(reason)
+  expect rest.map(line => Text(line)) == @course().map(course => "Your plan is still: {course}")
 }
 
 fn Model.expect_replay(self, plan: Plan, harbor: Beach, text: Str) {
@@ -250,7 +259,11 @@ fn play_both(puzzle: Puzzle, moves: [Move]) -> Text {
     reply = answer(edit game, move.line())
     match model.make(move) {
       :chart(below) => model.expect_chart(reply, below)
-      :words(words) => expect reply.contains(words) and cells_in(reply).is_empty()
+      :words(words) => {
+        expect reply.contains(words) and cells_in(reply).is_empty()
+        expect not reply.contains("Your plan is still")
+      }
+      :refusal(reason) => model.expect_refusal(reply, reason)
     }
 
     model.expect_chart(answer(edit game, "chart"), [])
@@ -296,5 +309,6 @@ test "the model agrees on a dealt sea, with guesses, a cork too many and a winni
   moves.push(:cork(all[0]))
   moves.extend(all.map(patch => Move.pencil(patch, [:south])))
   moves.push(:plan(false, puzzle.solution.start.row, puzzle.solution.strokes))
+  moves.extend([:cork(all[0]), :cork(all[1]), :nonsense])
   expect play_both(puzzle, moves).contains("You win.")
 }

@@ -10,6 +10,7 @@ import ./puzzle { Puzzle }
 import ./rehearsal { rehearse }
 import ./replay { replay }
 import ./sea { Fate, has_fate }
+import ./voyage { is_true_voyage }
 
 part proofs/secrecy
 
@@ -118,6 +119,27 @@ pub fn respond(edit game: Game, line: Str) -> Reply? {
       and tells(reply.text, fate, game.chart.level.width)
   }
 
+  // The answer to a line that's refused or isn't understood ends with the plan that stands, unless
+  // it repeats a cork's report.
+  spec is_turned_down = if parse(line, (old game).chart.level.width) returns parsed {
+    parsed is some(command)
+      and is_refused(old game.chart, command)
+      and not (command is :cork(patch) and (old game.chart).corks.has(patch))
+  } else {
+    true
+  }
+
+  claim if is_turned_down and game.chart.plan is some(plan) {
+    result is some(reply) and ends_with(reply.text, "\nYour plan is still: " + plan_command(plan))
+  }
+
+  // The launch replays a voyage on that very plan.
+  claim if parse(line, game.chart.level.width) returns some(:launch)
+      and (old game.chart).plan is some(plan) {
+    result?.text == replay(game.launch())
+      and is_true_voyage(game.hidden().sea, plan, game.launch().voyage)
+  }
+
   command = parse(line, game.chart.level.width) catch Mistake(mistake) {
     return Reply { text: mistake.message }
   }
@@ -217,8 +239,10 @@ spec fn tells(text: [u8], fate: Fate, width: Width) -> Bool {
     :circles => " circles forever."
   }
 
-  appears_at(text, words, text.size - words.size)
+  ends_with(text, words)
 }
+
+spec fn ends_with(text: [u8], end: [u8]) -> Bool { appears_at(text, end, text.size - end.size) }
 
 fn report(patch: Patch, fate: Fate, width: Width) -> Text {
   claim tells(result, fate, width)
