@@ -9,9 +9,6 @@
 - Should the seed be shown before the launch? It is, so that a sea can be shared or started again.
   A player could use it to look up the currents in a second run, which rule 7 doesn't prevent:
   losing there even prints a winning plan. The alternative is to show it only after the launch.
-- Should a refused or mistyped plan cancel the one before it? It doesn't, by rule 4, and the
-  refusal doesn't mention it, so a `launch` straight afterward commits the duck to the old plan. The
-  alternatives are to repeat the old plan in the refusal, or to have `launch` ask first.
 - Should good play always be enough to win? Rule 6 promises only that the right corks exist, and
   they're found with the currents in view. Corks on random uninked patches make a win certain on
   about one sea in eight, so a player may have to guess. More corks would make that rarer.
@@ -25,16 +22,22 @@
 4. I never get more corks or strokes than the level allows, and a refused command costs me nothing.
 5. The replay shows what really happens: each day the duck follows the current or one of my strokes.
 6. Every sea can be won, and the right corks make a winning route certain.
-7. Until I launch, I see nothing of the currents but what my corks reported.
+7. Until I launch, I see nothing of the currents but what my corks reported. A refused line tells me
+   nothing new about them.
 8. If I'm told that every current on my plan's way is certain, its launch goes just as I was told.
 9. The number in a report is the one drawn beside that beach, and beside no other.
+10. The plan that I'm told still stands is the very one that `launch` would sail.
 
 ## Other rules
 
 - A patch that already has a report takes no second cork. The report is repeated for free.
 - A plan may have one stroke on each patch. A stroke is spent on the duck's first visit, and is
   wasted if the duck never gets there.
-- A new plan replaces the old one. The duck may be launched on any plan, however uncertain.
+- A plan that's accepted replaces the old one, and one that's refused or mistyped leaves it standing.
+  The duck may be launched on any plan, however uncertain, and `launch` doesn't ask first.
+- While a plan stands, the answer to any line that's refused or isn't understood has one more line
+  directly below it, such as "Your plan is still: plan A1 C1 east", with the plan spelled as it is
+  below the chart. The one exception is a repeated cork, whose answer ends with its report.
 - Every sea needs all of its level's strokes, and its best voyage takes at least two days more than
   the sea is wide.
 - Every sea has an eddy, and the harbor's own patch flows to the harbor. The player isn't told,

@@ -31,6 +31,9 @@ Type one command on each line. The chart needs a terminal that shows UTF-8.
 Every move takes a day, including the last one, onto the beach. The duck starts in column A. A
 stroke moves it one patch in any direction, in place of that day's drift.
 
+A line that's refused or isn't understood costs you nothing. Your last accepted plan still stands,
+and the answer names it, unless it's repeating a cork's report.
+
 This wins the small sea above, with a guess at the last patch:
 
     cork C2
@@ -70,6 +73,11 @@ Drawing the ink, and the "Now certain" line that names it, are only tested.
 that plan sails the very voyage that was rehearsed, whatever you do in between. A rehearsal that
 relies on your pencil is right if the marks that it relies on are. Spelling out the route, its end,
 those marks and any unused strokes, and joining those lines into a reply, is only tested.
+
+**The plan that stands.** It's proved that while you have a plan, the answer to any line that's
+refused or isn't understood ends by naming it, but for a repeated cork's, and that `launch` sails
+that very plan. How the plan is spelled, the reason above it, and that no other answer has that
+line, are only tested.
 
 **The voyage.** It's proved that each day follows your stroke, on the duck's first visit to that
 patch, or else the current. It ends on the beach that it reaches, or in a loop that it would never

@@ -141,11 +141,13 @@ pub fn respond(edit game: Game, line: Str) -> Reply? {
   }
 
   command = parse(line, game.chart.level.width) catch Mistake(mistake) {
-    return Reply { text: mistake.message }
+    return Reply { text: mistake.message + plan_reminder(game.chart) }
   }
 
   perform(edit game, try command) catch reason {
-    Reply { text: describe_refusal(game.chart, reason) }
+    text = describe_refusal(game.chart, reason)
+    if reason is :already_released(_, _) { return Reply { text } }
+    Reply { text: text + plan_reminder(game.chart) }
   }
 }
 
@@ -290,4 +292,10 @@ fn describe_refusal(chart: Chart, reason: Refusal) -> Text {
     :two_strokes_at(patch) => "Give {patch_name(patch)} only one stroke."
     :no_plan => "The duck needs a plan first, as in: plan A3 B3 e"
   }
+}
+
+// Returns a line that names the plan, if there is one. Any refused line may have been meant to
+// replace it.
+fn plan_reminder(chart: Chart) -> Text {
+  chart.plan.map(plan => "\nYour plan is still: {plan_command(plan)}") else ""
 }
