@@ -144,6 +144,22 @@ test "a cork too many names the plan, but a repeated one ends with its report" w
   })
 }
 
+test "the help counts the corks that are left, and is otherwise the welcome's" with scenarios {
+  five_corks = "plan A1 C1 e\nc C2\nc A1\nc A2\nc D1\nc B3\nc C2\n"
+  (options, input, supply, left) = each(
+    ("--level bath --seed 77", "cork C2\ncork A1\ncork A2\nhelp\n", "6 corks", "3 corks"),
+    ("--level bath --seed 77", "{five_corks}help\n", "6 corks", "1 cork"),
+    ("--level bath --seed 77", "{five_corks}c D4\nc B4\nc A2\n?\n", "6 corks", "0 corks"),
+    ("--level ocean --seed 1", "help\n", "15 corks", "15 corks"),
+    ("--level ocean --seed 1", "help\ncork F6\ncork G1\nhelp\n", "15 corks", "14 corks"),
+  )
+  with_tool(() => {
+    help = answers(options, input).last() else panic("a command gets an answer")
+    expect help.contains("\nYou have {left} with which to work out the currents.")
+    expect run_command(options).stdout.contains(help.replace(left, supply))
+  })
+}
+
 test "a bad option is refused" with scenarios {
   arguments = each("--level puddle", "--seed -1", "--seed x", "extra")
   with_tool(() => { expect run_command(arguments).exit_code == 2 })
