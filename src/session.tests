@@ -80,6 +80,48 @@ test "refused commands cost no cork, and keep the plan" {
     == "5 corks left | 1 paddle stroke | plan A3 B4 east"
 }
 
+// Finds each number of corks in a text, such as "3 corks", "1 cork" or "no corks".
+fn cork_counts(text: Str) -> List<Int> {
+  words = text.words().list()
+  var counts = List<Int>()
+  for i in 1..words.size {
+    if not words[i].starts_with("cork") { continue }
+    if words[i - 1] == "no" { counts.push(0) }
+    if words[i - 1].to_int() is some(count) { counts.push(count) }
+  }
+
+  counts
+}
+
+// Tries a cork on every patch, and counts those that are released.
+fn releasable_corks(take game: Game) -> Int {
+  var released = 0
+  for patch in patches(game.chart.level.width) {
+    _ = game.release_cork(patch) catch _ { continue }
+    released += 1
+  }
+
+  released
+}
+
+test "any number of corks that I'm told is how many more I may release" (
+  level: Level,
+  spent: u8,
+  moves: List<Move>,
+) {
+  var game = Game(deal(level, 0))
+  expect Set.of(cork_counts(welcome(game.chart))) == Set.of([releasable_corks(game)])
+
+  // Generated moves seldom use up the corks, so some or all are spent first.
+  opening = patches(level.width)[..Int(spent) % (level.corks + 1)].map(patch => Move.cork(patch))
+  for move in opening + moves {
+    reply = respond(edit game, move.line()) else panic("a command gets an answer")
+    counts = cork_counts(reply.text)
+    if move is :help | :chart { expect not counts.is_empty() }
+    for count in counts { expect count == releasable_corks(game) }
+  }
+}
+
 table Verb | word: Str {
   cork     | "cork"
   pencil   | "pencil"
