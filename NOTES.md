@@ -27,6 +27,7 @@
 8. If I'm told that every current on my plan's way is certain, its launch goes just as I was told.
 9. The number in a report is the one drawn beside that beach, and beside no other.
 10. The plan that I'm told still stands is the very one that `launch` would sail.
+11. Whenever I'm told how many corks I have, that's how many more I may release.
 
 ## Other rules
 

@@ -53,7 +53,8 @@ exactly at the coast. No line that you type changes the sea.
 that a cork circles only if it would never land. The reply to `cork` ends with those words. The
 number in it is the one drawn beside that beach, and no other beach has it. That proof stops at the
 grid's lines: trimming and joining them, passing them the level's size, and what's written inside
-each patch are only tested.
+each patch are only tested. That the number of corks you're told you have, by `help` or below the
+chart, is how many more you may release is also only tested.
 
 **Hints.** It's proved that an arrow is inked only if every sea that fits your reports has it,
 whatever moves you've made, so it's always the true current. A hint also misses no such arrow.

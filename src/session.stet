@@ -41,7 +41,7 @@ fn help(chart: Chart) -> Text {
     Each patch of water has one fixed current: north, east, south or west. It moves
     whatever floats there one patch a day. The move onto a beach takes a day too.
 
-    You have {chart.level.corks} corks with which to work out the currents. Then the duck starts
+    You have {corks_left(chart)} with which to work out the currents. Then the duck starts
     in column A, with {strokes(chart)}. A stroke moves it one patch in any
     direction, in place of that day's drift.
 
@@ -50,6 +50,8 @@ fn help(chart: Chart) -> Text {
     {legend}
     """
 }
+
+fn corks_left(chart: Chart) -> Text { chart.corks_left().with_noun("cork", "corks") }
 
 fn strokes(chart: Chart) -> Text {
   chart.level.strokes.with_noun("paddle stroke", "paddle strokes")
@@ -227,7 +229,7 @@ fn erase(edit game: Game, places: [Patch]) {
 
 fn overview(chart: Chart) -> Text {
   course = chart.plan.map(plan => plan_command(plan)) else "no plan yet"
-  "{draw_chart(chart)}\n\n{chart.corks_left().with_noun("cork", "corks")} left | {strokes(chart)} | {course}"
+  "{draw_chart(chart)}\n\n{corks_left(chart)} left | {strokes(chart)} | {course}"
 }
 
 // The text ends by telling this fate, and calls the beach by the label that's drawn beside it.
