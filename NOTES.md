@@ -2,16 +2,7 @@
 
 ## Open questions about the spec
 
-- Where may a cork start, and where the duck? The spec doesn't say. A cork may start on any patch.
-  The duck has to start on the west coast, with the harbor on the east, so that it stays distant.
-- When is a paddle stroke taken? Here a stroke names a patch, and not a day, since a player who
-  reads a chart thinks in places.
-- Should the seed be shown before the launch? It is, so that a sea can be shared or started again.
-  A player could use it to look up the currents in a second run, which rule 7 doesn't prevent:
-  losing there even prints a winning plan. The alternative is to show it only after the launch.
-- Should good play always be enough to win? Rule 6 promises only that the right corks exist, and
-  they're found with the currents in view. Corks on random uninked patches make a win certain on
-  about one sea in eight, so a player may have to guess. More corks would make that rarer.
+None.
 
 ## Rules that must always hold
 
@@ -31,7 +22,9 @@
 
 ## Other rules
 
+- A cork may start on any patch, and the duck starts in column A.
 - A patch that already has a report takes no second cork. The report is repeated for free.
+- A stroke names a patch, and not a day.
 - A plan may have one stroke on each patch. A stroke is spent on the duck's first visit, and is
   wasted if the duck never gets there.
 - A plan that's accepted replaces the old one, and one that's refused or mistyped leaves it standing.
@@ -43,6 +36,10 @@
   the sea is wide.
 - Every sea has an eddy, and the harbor's own patch flows to the harbor. The player isn't told,
   and hints don't rely on it: they allow any current on any patch, even two that meet head on.
+- The right corks always make a win certain, but the supply isn't meant to make up for other
+  choices, which may leave the player with a guess.
+- The seed is shown before the launch, so that a sea can be shared. A player who looks it up in a
+  second run spoils only their own game.
 - Ink appears only when a hint is asked for. It covers a pencil mark on the same patch, and the
   player is told once if the two disagree.
 - A loss shows one winning plan. Quitting, or the end of input, reveals nothing.

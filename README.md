@@ -34,6 +34,8 @@ stroke moves it one patch in any direction, in place of that day's drift.
 A line that's refused or isn't understood costs you nothing. Your last accepted plan still stands,
 and the answer names it, unless it's repeating a cork's report.
 
+The right corks always make a win certain, but other choices may leave you with a guess.
+
 This wins the small sea above, with a guess at the last patch:
 
     cork C2
