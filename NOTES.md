@@ -18,12 +18,23 @@ None.
 8. If I'm told that every current on my plan's way is certain, its launch goes just as I was told.
 9. The number in a report is the one drawn beside that beach, and beside no other.
 10. The plan that I'm told still stands is the very one that `launch` would sail.
-11. Whenever I'm told how many corks I have, that's how many more I may release.
+11. Whenever I'm told how many corks I have, that's how many more I may release on patches that
+    aren't foretold.
+12. A plan that's called sure to win does win, and one that I'm told can't win doesn't. It's called
+    a gamble only if the seas that fit allow both.
+13. I never spend a cork, or am advised to, on a report that's already settled. A foretold report is
+    the true one.
+14. Neither `check` nor a foretold cork tells me anything that doesn't follow from my reports.
+
+A sea *fits* if it gives all of my reports. A patch is *foretold* if a cork from it would give the
+same report in every sea that fits.
 
 ## Other rules
 
 - A cork may start on any patch, and the duck starts in column A.
 - A patch that already has a report takes no second cork. The report is repeated for free.
+- A foretold cork isn't a refusal, and its answer isn't a report: it doesn't go on the chart, and
+  asking again gets the same words.
 - A stroke names a patch, and not a day.
 - A plan may have one stroke on each patch. A stroke is spent on the duck's first visit, and is
   wasted if the duck never gets there.
@@ -35,7 +46,8 @@ None.
 - Every sea needs all of its level's strokes, and its best voyage takes at least two days more than
   the sea is wide.
 - Every sea has an eddy, and the harbor's own patch flows to the harbor. The player isn't told,
-  and hints don't rely on it: they allow any current on any patch, even two that meet head on.
+  and hints, `check` and foretold corks don't rely on it: they allow any current on any patch, even
+  two that meet head on.
 - The right corks always make a win certain, but the supply isn't meant to make up for other
   choices, which may leave the player with a guess.
 - The seed is shown before the launch, so that a sea can be shared. A player who looks it up in a
