@@ -41,8 +41,7 @@ pub fn certain_arrows(width: Width, reports: Fates) -> Grid<Direction?> {
   claim terminates
 
   var certain = Grid.filled<Direction?>(none)
-  example =
-    Search { width, banned: none }.find_sea(reports) else panic("a real sea gave the reports")
+  example = Search { width }.find_sea(reports) else panic("a real sea gave the reports")
   all = patches(width)
   for done, patch in all {
     invariant every blank in all[..done] {
@@ -60,7 +59,7 @@ pub fn certain_arrows(width: Width, reports: Fates) -> Grid<Direction?> {
 }
 
 // A search for a sea that doesn't have the banned arrow.
-type Search { width: Width, banned: (Patch, Direction)? }
+pub data Search { width: Width, banned: (Patch, Direction)? = none }
 
 spec fn Search.accepts(self, sea: Sea, fates: Fates) -> Bool {
   fits(sea, @width, fates)
@@ -74,6 +73,15 @@ fn Search.find_sea(self, reports: Fates) -> Sea? {
   }
 
   fates = try @complete(reports)
+  sea = @chosen_sea(fates)
+  proof chosen_currents_fit(self, sea, fates)
+  sea
+}
+
+pub fn Search.chosen_sea(self, fates: Fates) -> Sea {
+  claim result.width == @width
+  claim every patch: Patch { result.currents.at(patch) == @chosen_current(fates, patch) }
+
   var sea = Sea { width: @width, currents: Grid.filled(Direction.north) }
   all = patches(max_width)
   for done, patch in all {
@@ -84,7 +92,6 @@ fn Search.find_sea(self, reports: Fates) -> Sea? {
     sea.currents.set(patch, @chosen_current(fates, patch))
   }
 
-  proof chosen_currents_fit(self, sea, fates)
   sea
 }
 
@@ -94,9 +101,9 @@ fn Search.chosen_current(self, fates: Fates, patch: Patch) -> Direction {
 }
 
 // What follows if a patch with a known fate is given a certain current.
-type Consequence = impossible | nothing_new | spreads(Patch, Fate)
+pub type Consequence = impossible | nothing_new | spreads(Patch, Fate)
 
-fn Search.consequence(
+pub fn Search.consequence(
   self,
   fates: Fates,
   patch: Patch,
@@ -140,16 +147,26 @@ spec fn Search.is_complete(self, fates: Fates) -> Bool {
   every patch: Patch { @leads_on(fates, patch) }
 }
 
-// Returns a patch whose fate doesn't lead on yet. Taking the one with the fewest choices keeps the
-// search small.
-fn Search.loose_end(self, fates: Fates) -> (Patch, Fate)? {
+// The rank of a loose end that can be left until last, since corks that circle never get in each
+// other's way.
+pub const can_wait = 5
+
+// Taking the loose end with the fewest choices first keeps the search small.
+pub fn Search.rank(self, fates: Fates, patch: Patch, fate: Fate) -> Int {
+  choices =
+    Direction.all.count(current => @consequence(fates, patch, fate, current) is not :impossible)
+  if fate is :circles and choices > 1 { can_wait } else { choices }
+}
+
+// Of the patches whose fates don't lead on yet, returns the one with the lowest rank.
+pub fn Search.loose_end(self, fates: Fates) -> (Patch, Fate)? {
   claim if result is some((patch, fate)) {
     fates.at(patch) == fate and @onward(fates, patch) is none
   }
 
   claim if result is none { @is_complete(fates) }
 
-  var best: (Patch, Fate)? = none, fewest = 0
+  var best: (Patch, Fate)? = none, lowest = 0
   for row in 0..max_width {
     for column in 0..max_width {
       invariant best is not none or every earlier: Patch {
@@ -158,12 +175,10 @@ fn Search.loose_end(self, fates: Fates) -> (Patch, Fate)? {
 
       patch = Patch { column, row }
       if fates.at(patch) is some(fate) and @onward(fates, patch) is none {
-        choices = Direction.all.count(
-          current => @consequence(fates, patch, fate, current) is not :impossible
-        )
-        if best is none or choices < fewest {
+        rank = @rank(fates, patch, fate)
+        if best is none or rank < lowest {
           best = (patch, fate)
-          fewest = choices
+          lowest = rank
         }
       }
     }

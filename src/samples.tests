@@ -1,7 +1,7 @@
 // Helpers with which tests write patches and seas by hand.
 import ./geometry { Beach, Coordinate, Direction, Grid, Patch, Width }
 import ./puzzle { Puzzle }
-import ./sea { Sea }
+import ./sea { Fate, Sea }
 import ./voyage { Plan, Stroke }
 
 // Returns the patch with a name such as "B3".
@@ -81,3 +81,16 @@ pub fn Move.line(self) -> Text {
     :nonsense => "swim"
   }
 }
+
+// Returns the true reports of those corks that are on the sea.
+pub fn reports_of(sea: Sea, corks: [Patch]) -> Grid<Fate?> {
+  var reports = Grid.filled<Fate?>(none)
+  for patch in corks {
+    if patch.is_within(sea.width) { reports.set(patch, sea.drift(patch)) }
+  }
+
+  reports
+}
+
+// Returns the patches with names such as "B3 C1".
+pub fn all_at(names: Str) -> List<Patch> { names.words().map(name => at(name)) }

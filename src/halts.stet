@@ -1,0 +1,32 @@
+// Where a drift comes to a halt, if some patches are stops. With a stop at each of its strokes, a
+// voyage is just a few such drifts, whatever routes they take.
+import ./geometry { Beach, Direction, Grid, Patch, Width, patches }
+import ./sea { Fate }
+
+pub type Stops = Grid<Bool>
+
+// The first stop that a drift moves onto, or else how it ends.
+pub type Halt = at(Patch) | ashore(Beach) | circles
+
+// For some patches, where a drift that starts there halts.
+pub type Halts = Grid<Halt?>
+
+// Returns where a cork with this fate halts if nothing stops it.
+pub fn destination(fate: Fate) -> Halt {
+  match fate {
+    :lands(beach, _) => :ashore(beach)
+    :circles => :circles
+  }
+}
+
+pub fn all_halts(width: Width, stops: Stops) -> List<Halt> {
+  var halts: List<Halt> = [:circles]
+  for patch in patches(width) {
+    if stops.at(patch) { halts.push(:at(patch)) }
+    for side in Direction.all {
+      if patch.neighbor(side, width) is none { halts.push(:ashore(Beach { patch, side })) }
+    }
+  }
+
+  halts
+}

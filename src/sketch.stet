@@ -1,0 +1,203 @@
+// Looks for a sea that fits the reports, and in which some drifts halt where they're wanted to.
+//
+// The ocean has millions of routes between two patches, so the search tries few of them. Unless a
+// report counts its days, a route never passes beside itself, since the shortcut would do as well.
+// And a sketch is dropped as soon as any of its drifts is walled off from its halt.
+import ./geometry { Beach, Direction, Grid, Patch, Width, max_width, patches }
+import ./halts { Halt, Halts, Stops, destination }
+import ./hints { Fates, Search, can_wait }
+import ./sea { Fate, Sea }
+
+const all_patches = patches(max_width)
+
+// A sea that's partly drawn. A patch is unfinished if it has a halt, but no arrow toward it yet.
+type Sketch {
+  search: Search,
+  stops: Stops,
+  fates: Fates,
+  halts: Halts,
+  arrows: Grid<Direction?> = Grid.filled(none),
+}
+
+// The route that's being drawn: where it has got to, and the patches that it may no longer enter.
+data Pen { tip: Patch, halt: Halt, passed: Grid<Bool> = Grid.filled(false) }
+
+pub fn sea_with_halts(width: Width, reports: Fates, stops: Stops, halts: Halts) -> Sea? {
+  Sketch { search: Search { width }, stops, fates: reports, halts }.finish()
+}
+
+// Whatever has its days counted has the least freedom, so it's drawn first.
+fn Sketch.finish(self) -> Sea? {
+  pen = @next_route()
+  if pen is some(counted) and @has_days(counted.tip) { return @draw(counted) }
+  if @search.loose_end(@fates) is some((patch, fate))
+      and (pen is none or pen?.halt == :circles or @search.rank(@fates, patch, fate) < can_wait) {
+    return @lead_on(patch, fate)
+  }
+
+  if pen is some(free) { return @draw(free) }
+
+  var sea = @search.chosen_sea(@fates)
+  for patch in all_patches {
+    if @arrows.at(patch) is some(arrow) { sea.currents.set(patch, arrow) }
+  }
+
+  sea
+}
+
+fn Sketch.has_days(self, patch: Patch) -> Bool { @fates.at(patch) is some(:lands(_, _)) }
+
+fn Sketch.unfinished_route(self, patch: Patch) -> Pen? {
+  if @arrows.at(patch) is none { Pen { tip: patch, halt: try @halts.at(patch) } } else { none }
+}
+
+fn Sketch.next_route(self) -> Pen? {
+  all_patches
+    .filter_map(patch => @unfinished_route(patch))
+    .min_by(pen => (not @has_days(pen.tip), pen.halt is :circles, pen.distance_left()))
+}
+
+fn Pen.distance_left(self) -> Int {
+  match @halt {
+    :at(stop) => @tip.distance_to(stop)
+    :ashore(beach) => @tip.distance_to(beach.patch)
+    :circles => 0
+  }
+}
+
+// Tries each way in which a cork could go on from a loose end.
+fn Sketch.lead_on(self, patch: Patch, fate: Fate) -> Sea? {
+  if @is_hopeless(none) { return none }
+  for current in Direction.all {
+    if @search.consequence(@fates, patch, fate, current) is :spreads(next, later) {
+      var more = copy self
+      more.spread(next, later)
+      if more.finish() is some(sea) { return sea }
+    }
+  }
+
+  none
+}
+
+// A route that's already drawn from the patch may not give this fate, so it has to be drawn again.
+fn Sketch.spread(edit self, patch: Patch, fate: Fate) {
+  @fates.set(patch, fate)
+  @arrows.set(patch, none)
+}
+
+// Tries each way in which a route could go on, until it halts or joins one that's drawn.
+fn Sketch.draw(self, pen: Pen) -> Sea? {
+  if @is_hopeless(pen) { return none }
+  for arrow in Direction.all {
+    if @draw_toward(pen, arrow) is some(sea) { return sea }
+  }
+
+  none
+}
+
+fn Sketch.draw_toward(self, pen: Pen, arrow: Direction) -> Sea? {
+  step = @step(pen, pen.tip, arrow)
+  if step is :blocked { return none }
+
+  var more = copy self
+  more.arrows.set(pen.tip, arrow)
+  if @fates.at(pen.tip) is some(fate) {
+    match @search.consequence(@fates, pen.tip, fate, arrow) {
+      :impossible => return none
+      :nothing_new => {}
+      :spreads(next, later) => more.spread(next, later)
+    }
+  }
+
+  :enters(tip) = step else return more.finish()
+  more.halts.set(tip, pen.halt)
+  if more.arrows.at(tip) is not none { return more.finish() }
+  more.draw(Pen { tip, halt: pen.halt, passed: @passed_after(pen) })
+}
+
+type Step = blocked | arrives | enters(Patch)
+
+fn Sketch.step(self, pen: Pen, from: Patch, side: Direction) -> Step {
+  next = from.neighbor(side, @search.width) else {
+    return if pen.halt == :ashore(Beach { patch: from, side }) { :arrives } else { :blocked }
+  }
+
+  if pen.passed.at(next) { return :blocked }
+  if @stops.at(next) {
+    return if pen.halt == :at(next) { :arrives } else { :blocked }
+  }
+
+  if @halts.at(next) is some(other) and other != pen.halt { :blocked } else { :enters(next) }
+}
+
+// Once a route leaves a patch, it has no need of that patch's neighbors, unless it has days to fill
+// or a loop to close.
+fn Sketch.passed_after(self, pen: Pen) -> Grid<Bool> {
+  var passed = pen.passed
+  if @has_days(pen.tip) or pen.halt is :circles { return passed }
+  if not @stops.at(pen.tip) { passed.set(pen.tip, true) }
+  for side in Direction.all {
+    if pen.tip.neighbor(side, @search.width) is some(next) { passed.set(next, true) }
+  }
+
+  passed
+}
+
+fn Sketch.is_hopeless(self, drawing: Pen?) -> Bool {
+  ends = @destinations() else return true
+  if drawing is some(pen) and @is_walled_off(pen, ends) { return true }
+  all_patches.any(patch => {
+    patch != drawing?.tip and @unfinished_route(patch) is some(pen) and @is_walled_off(pen, ends)
+  })
+}
+
+// Works out where corks end up, past any stops: a patch and its halt have the same destination.
+// Returns none if some patch would need two.
+fn Sketch.destinations(self) -> Halts? {
+  var ends = Grid.filled<Halt?>(none)
+  for patch in all_patches { ends.set(patch, @fates.at(patch).map(destination)) }
+
+  loop {
+    var is_settled = true
+    for patch in all_patches {
+      halt = @halts.at(patch) else continue
+      own = ends.at(patch)
+      onward: Halt? = if halt is :at(stop) { ends.at(stop) } else { halt }
+      if own == onward { continue }
+      if own is none {
+        ends.set(patch, onward)
+      } else if onward is none and halt is :at(stop) {
+        ends.set(stop, own)
+      } else {
+        return none
+      }
+
+      is_settled = false
+    }
+
+    if is_settled { return ends }
+  }
+}
+
+// Floods the patches that the route could still enter, to see whether it could ever arrive.
+fn Sketch.is_walled_off(self, pen: Pen, ends: Halts) -> Bool {
+  if pen.halt is :circles { return false }
+
+  var seen = Grid.filled(false), waiting: List<Patch> = [pen.tip]
+  seen.set(pen.tip, true)
+  end = ends.at(pen.tip)
+  while waiting.pop() is some(patch) {
+    for side in Direction.all {
+      step = @step(pen, patch, side)
+      if step is :arrives { return false }
+      if step is :enters(next)
+          and not seen.at(next)
+          and (end is none or ends.at(next) is none or ends.at(next) == end) {
+        seen.set(next, true)
+        waiting.push(next)
+      }
+    }
+  }
+
+  true
+}
