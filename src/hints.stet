@@ -17,6 +17,12 @@ pub spec fn fits(sea: Sea, width: Width, fates: Fates) -> Bool {
   }
 }
 
+pub fn gives_reports(sea: Sea, width: Width, reports: Fates) -> Bool {
+  sea.width == width
+    and patches(max_width)
+      .all(patch => reports.at(patch) is none or reports.at(patch) == sea.drift(patch))
+}
+
 // Every sea that would give these reports has this current on this patch.
 pub spec fn is_forced(width: Width, reports: Fates, patch: Patch, current: Direction) -> Bool {
   every sea: Sea {
@@ -66,7 +72,7 @@ spec fn Search.accepts(self, sea: Sea, fates: Fates) -> Bool {
     and (if @banned is some((patch, current)) { sea.currents.at(patch) != current })
 }
 
-fn Search.find_sea(self, reports: Fates) -> Sea? {
+pub fn Search.find_sea(self, reports: Fates) -> Sea? {
   claim if result is some(sea) { @accepts(sea, reports) }
   claim if result is none {
     every sea: Sea { not @accepts(sea, reports) }

@@ -4,7 +4,7 @@
 // report counts its days, a route never passes beside itself, since the shortcut would do as well.
 // And a sketch is dropped as soon as any of its drifts is walled off from its halt.
 import ./geometry { Beach, Direction, Grid, Patch, Width, max_width, patches }
-import ./halts { Halt, Halts, Stops, destination }
+import ./halts { Halt, Halts, Stops, all_halts, destination }
 import ./hints { Fates, Search, can_wait }
 import ./sea { Fate, Sea }
 
@@ -24,6 +24,23 @@ data Pen { tip: Patch, halt: Halt, passed: Grid<Bool> = Grid.filled(false) }
 
 pub fn sea_with_halts(width: Width, reports: Fates, stops: Stops, halts: Halts) -> Sea? {
   Sketch { search: Search { width }, stops, fates: reports, halts }.finish()
+}
+
+// Looks for a sea in which one drift halts anywhere else.
+pub fn sea_with_other_halt(
+  width: Width,
+  reports: Fates,
+  stops: Stops,
+  from: Patch,
+  halt: Halt,
+) -> Sea? {
+  for other in all_halts(width, stops) {
+    var halts = Grid.filled<Halt?>(none)
+    halts.set(from, other)
+    if other != halt and sea_with_halts(width, reports, stops, halts) is some(sea) { return sea }
+  }
+
+  none
 }
 
 // Whatever has its days counted has the least freedom, so it's drawn first.
