@@ -33,8 +33,7 @@ same report in every sea that fits.
 
 - A cork may start on any patch, and the duck starts in column A.
 - A patch that already has a report takes no second cork. The report is repeated for free.
-- A foretold cork isn't a refusal, and its answer isn't a report: it doesn't go on the chart, and
-  asking again gets the same words.
+- A foretold cork's answer doesn't go on the chart, and asking again gets the same words.
 - A stroke names a patch, and not a day.
 - A plan may have one stroke on each patch. A stroke is spent on the duck's first visit, and is
   wasted if the duck never gets there.
@@ -42,7 +41,8 @@ same report in every sea that fits.
   The duck may be launched on any plan, however uncertain, and `launch` doesn't ask first.
 - While a plan stands, the answer to any line that's refused or isn't understood has one more line
   directly below it, such as "Your plan is still: plan A1 C1 east", with the plan spelled as it is
-  below the chart. The one exception is a repeated cork, whose answer ends with its report.
+  below the chart. The exceptions are a repeated cork and a foretold one, whose answers end with the
+  report.
 - Every sea needs all of its level's strokes, and its best voyage takes at least two days more than
   the sea is wide.
 - Every sea has an eddy, and the harbor's own patch flows to the harbor. The player isn't told,

@@ -1,9 +1,20 @@
 // Works out whether the reports already settle what a cork would do. It's given the reports, and
 // never the real sea.
 import ./geometry { Direction, Grid, Patch, Width }
-import ./hints { Fates, Search, gives_reports }
-import ./sea { Fate, Sea }
+import ./hints { Fates, Search, fits, gives_reports }
+import ./sea { Fate, Sea, has_fate }
 import ./sketch { sea_with_other_halt }
+
+// A cork from this patch has this fate in every sea that would give these reports.
+pub spec fn foretells(width: Width, reports: Fates, patch: Patch, fate: Fate) -> Bool {
+  every sea: Sea {
+    if fits(sea, width, reports) { has_fate(sea, patch, fate) }
+  }
+}
+
+pub spec fn is_foretold(width: Width, reports: Fates, patch: Patch) -> Bool {
+  any fate: Fate { foretells(width, reports, patch, fate) }
+}
 
 // Returns the fate that a cork from this patch has in every sea that fits, if there's only one.
 pub fn foretold_fate(width: Width, reports: Fates, patch: Patch) -> Fate? {

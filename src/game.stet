@@ -1,5 +1,6 @@
 // A game in progress. Only this module sees the hidden sea, until the duck is launched.
 import ./chart { Chart }
+import ./foretelling { foretold_fate, is_foretold }
 import ./geometry { Direction, Patch }
 import ./hints { certain_arrows, fits, is_forced }
 import ./puzzle { Level, Puzzle }
@@ -36,6 +37,7 @@ pub type Game { puzzle: Puzzle, pub readonly chart: Chart }
 pub type Refusal =
   | no_corks_left
   | already_released(Patch, Fate)
+  | foretold(Patch, Fate)
   | not_a_launch_point
   | too_many_strokes
   | two_strokes_at(Patch)
@@ -61,7 +63,9 @@ pub fn Game.new(puzzle: Puzzle) -> Game {
 
 pub fn Game.release_cork(edit self, patch: Patch) -> Fate {
   require patch.is_within(@chart.level.width)
-  claim fails == ((old @chart).corks.has(patch) or (old @chart).corks.size == @chart.level.corks)
+  claim fails
+    == (is_foretold(@chart.level.width, (old @chart).reports, patch)
+      or (old @chart).corks.size == @chart.level.corks)
   claim if fails { identical(self, old self) }
   claim if fails :already_released(named, fate) {
     named == patch and has_fate(@puzzle.sea, patch, fate)
@@ -80,6 +84,10 @@ pub fn Game.release_cork(edit self, patch: Patch) -> Fate {
   }
 
   if @chart.reports.at(patch) is some(known) { fail Refusal.already_released(patch, known) }
+  if foretold_fate(@chart.level.width, @chart.reports, patch) is some(settled) {
+    fail Refusal.foretold(patch, settled)
+  }
+
   if @chart.corks_left() == 0 { fail Refusal.no_corks_left }
 
   fate = @puzzle.sea.drift(patch)

@@ -1,4 +1,5 @@
 import ./geometry { patches }
+import ./puzzle { deal, survey }
 import ./samples { arrows_picture, at, beach, small_puzzle }
 import ./voyage { Stroke }
 
@@ -8,8 +9,22 @@ test "corks run out, and a repeated one is free" {
   expect game.release_cork(at("A3")) fails :already_released(_, _)
   expect game.chart.corks_left() == 5
 
-  for name in ["A1", "B1", "C1", "D1", "A2"] { _ = game.release_cork(at(name)) }
-  expect game.release_cork(at("B2")) fails :no_corks_left
+  for name in ["A1", "B1", "C1", "D1", "D4"] { _ = game.release_cork(at(name)) }
+  expect game.release_cork(at("A4")) fails :no_corks_left
+  expect game.release_cork(at("A2")) fails :foretold(_, _)
+}
+
+test "the right corks make a win certain, even if some of them are foretold" {
+  puzzle = deal(each(Level.all), u64(each(0..10)))
+  legs = sail(puzzle.sea, puzzle.solution).legs
+  var game = Game(puzzle)
+  corks = survey(puzzle.sea, legs, puzzle.level.corks) else panic("no survey")
+  for patch in corks {
+    _ = game.release_cork(patch) catch reason { expect reason is :foretold(_, _) }
+  }
+
+  game.hint()
+  expect rehearsal_lines(game.chart, puzzle.solution).has(all_certain)
 }
 
 test "a plan has to keep to the level's rules" {

@@ -98,6 +98,14 @@ pub fn Grid.set(edit self, patch: Patch, value: T) {
   @cells[patch.row * max_width + patch.column] = value
 }
 
+pub fn Grid.updated(self, patch: Patch, value: T) -> Grid<T> {
+  var grid = copy self
+  grid.set(patch, value)
+  grid
+}
+
+pub fn Grid.count(self, is_wanted: fn(T) -> Bool) -> Int { @cells.count(is_wanted) }
+
 // A grid holds nothing but its patches' values.
 pub proof fn grids_are_identical<T: Plain + Equal>(first: Grid<T>, second: Grid<T>) {
   require every patch: Patch { identical(first.at(patch), second.at(patch)) }

@@ -5,6 +5,12 @@ import ./sea { Fate }
 
 pub type Stops = Grid<Bool>
 
+pub fn stops_at(places: [Patch]) -> Stops {
+  var stops = Grid.filled(false)
+  for patch in places { stops.set(patch, true) }
+  stops
+}
+
 // The first stop that a drift moves onto, or else how it ends.
 pub type Halt = at(Patch) | ashore(Beach) | circles
 

@@ -160,6 +160,35 @@ test "the help counts the corks that are left, and is otherwise the welcome's" w
   })
 }
 
+const settled = "Your reports already settle that, so no cork is spent."
+
+test "a foretold cork is free, and changes nothing" with scenarios {
+  (options, corks, patch, ending) = each(
+    ("--level bath --seed 2", "c B1", "C2", "wash up on beach #5 after 3 days."),
+    ("--level bath --seed 77", "c C2", "C1", "wash up on beach #3 after 1 day."),
+    ("--level bath --seed 77", "c C2\nc A1\nc A2", "A3", "circle forever."),
+    ("--level bay --seed 1", "c A2\nc B2", "D5", "wash up on beach #12 after 1 day."),
+    ("--level ocean --seed 2", "c A3\nc B3", "C1", "wash up on beach #3 after 1 day."),
+  )
+  input = "plan A1\n{corks}\nchart\ncork {patch}\ncork {patch}\nchart\n"
+  with_tool(() => {
+    told = answers(options, input).last_items(4)
+    expect told[1] == "{settled}\nA cork from {patch} would {ending}"
+    expect told[2] == told[1] and told[3] == told[0]
+  })
+}
+
+test "a cork is foretold even with none left" with scenarios {
+  input = "plan A1 C1 e\nc C2\nc A1\nc A2\nc A4\nc D4\nc D2\ncork B1\ncork D1\ncork A1\n"
+  with_tool(() => {
+    expect answers("--level bath --seed 77", input)[7..] == [
+      "{settled}\nA cork from B1 would wash up on beach #3 after 4 days.",
+      "You have no corks left. Make a plan, and launch.\nYour plan is still: plan A1 C1 east",
+      "You tried that patch, so keep your cork. The cork from A1 washed up on beach #3 after 5 days.",
+    ]
+  })
+}
+
 test "a bad option is refused" with scenarios {
   arguments = each("--level puddle", "--seed -1", "--seed x", "extra")
   with_tool(() => { expect run_command(arguments).exit_code == 2 })

@@ -1,5 +1,7 @@
 // A plain model of the game, written from the rules alone. It plays beside the real one, and reads
-// only what's printed. It shares no code with it but `certain_arrows`, whose answer is proved.
+// only what's printed. It shares no code with it but the searches of the seas that fit, which have
+// their own claims and tests.
+import ./foretelling { foretold_fate }
 import ./game { Game }
 import ./geometry { Beach, Coordinate, Direction, Grid, Patch }
 import ./hints { certain_arrows }
@@ -77,7 +79,7 @@ fn Model.float(self, plan: Plan) -> (Fate, List<Day>) {
 
 // A reply is the chart as it now stands with these lines below it, or has no chart and these words.
 // A refusal has its reason on one line, and any plan that stands on the next.
-type Expected = chart(below: List<Text>) | words(Text) | refusal(reason: Text)
+type Expected = chart(below: List<Text>) | words(Text) | exactly(Text) | refusal(reason: Text)
 
 const off_the_sea = Expected.refusal("Name a patch from A1 to")
 
@@ -111,6 +113,16 @@ fn Model.make(edit self, move: Move) -> Expected {
   }
 }
 
+fn Model.report_grid(self) -> Grid<Fate?> {
+  var reports = Grid.filled<Fate?>(none)
+  for patch, fate in @reports { reports.set(patch, fate) }
+  reports
+}
+
+fn Model.is_foretold(self, patch: Patch) -> Bool {
+  foretold_fate(@level.width, @report_grid(), patch) is not none
+}
+
 fn Model.release(edit self, patch: Patch) -> Expected {
   if not @has(patch) { return off_the_sea }
   fate = @float(Plan { start: patch, strokes: [] }).0
@@ -120,6 +132,16 @@ fn Model.release(edit self, patch: Patch) -> Expected {
   }
 
   if @reports.has(patch) { return :words("keep your cork. {report}") }
+  if @is_foretold(patch) {
+    return :exactly(
+      "Your reports already settle that, so no cork is spent.\nA cork from {name_of(patch)} would "
+        + match fate {
+          :lands(beach, days) => "wash up on beach {@label(beach)} after {days.with_noun("day")}."
+          :circles => "circle forever."
+        }
+    )
+  }
+
   if @reports.size == @level.corks { return :refusal("no corks left") }
   @reports[patch] = fate
   :chart([report])
@@ -139,9 +161,7 @@ fn Model.draw(edit self, start: Patch, trail: [Direction]) -> Expected {
 }
 
 fn Model.hint(edit self) -> Expected {
-  var reports = Grid.filled<Fate?>(none)
-  for patch, fate in @reports { reports.set(patch, fate) }
-  certain = certain_arrows(@level.width, reports)
+  certain = certain_arrows(@level.width, @report_grid())
   news = List
     .filled_by(36, i => Patch { column: i % 6, row: i / 6 })
     .filter(patch => certain.at(patch) is not none and @ink.at(patch) is none)
@@ -263,6 +283,7 @@ fn play_both(puzzle: Puzzle, moves: [Move]) -> Text {
         expect reply.contains(words) and cells_in(reply).is_empty()
         expect not reply.contains("Your plan is still")
       }
+      :exactly(text) => expect reply == text
       :refusal(reason) => model.expect_refusal(reply, reason)
     }
 
@@ -306,7 +327,7 @@ test "the model agrees on a dealt sea, with guesses, a cork too many and a winni
   all = List.filled_by(width * width, i => Patch { column: i % width, row: i / width })
   var moves = all.map(patch => Move.pencil(patch, [:east]))
   for i in 0..=puzzle.level.corks { moves.extend([:cork(all[2 * i]), :hint]) }
-  moves.push(:cork(all[0]))
+  moves.extend(all.map(patch => Move.cork(patch)))
   moves.extend(all.map(patch => Move.pencil(patch, [:south])))
   moves.push(:plan(false, puzzle.solution.start.row, puzzle.solution.strokes))
   moves.extend([:cork(all[0]), :cork(all[1]), :nonsense])

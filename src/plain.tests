@@ -11,6 +11,14 @@ pub type Place = Int where 0 <= it < tiny_width * tiny_width
 
 pub fn tiny_patch(place: Place) -> Patch { patches(tiny_width)[place] }
 
+pub data TinyPlan { start: Place, strokes: [(Place, Direction)?; 3] }
+
+pub fn TinyPlan.plan(self) -> Plan {
+  strokes = Map.of_pairs(@strokes.filter_map(stroke => stroke))
+    .map((place, direction) => Stroke { patch: tiny_patch(place), direction })
+  Plan { start: tiny_patch(@start), strokes }
+}
+
 // How a voyage ended, and the strokes that it used, in order.
 pub data Story { fate: Fate, strokes: List<Stroke> }
 

@@ -2,6 +2,7 @@
 import ./chart { Chart }
 import ./command { Command, Mark, Mistake, parse }
 import ./drawing { draw_chart }
+import ./foretelling { is_foretold }
 import ./game { Game, Refusal }
 import ./geometry { Direction, Patch, Width, grids_are_identical, patches }
 import ./hints { certain_arrows }
@@ -60,7 +61,8 @@ fn strokes(chart: Chart) -> Text {
 // The rules don't allow the command just now.
 spec fn is_refused(chart: Chart, command: Command) -> Bool {
   match command {
-    :cork(patch) => chart.corks.has(patch) or chart.corks.size == chart.level.corks
+    :cork(patch) =>
+      is_foretold(chart.level.width, chart.reports, patch) or chart.corks.size == chart.level.corks
     :plan(plan) => not chart.level.allows(plan)
     :launch => chart.plan is none
     :pencil(_) | :erase(_) | :hint | :chart | :help | :quit => false
@@ -113,8 +115,7 @@ pub fn respond(edit game: Game, line: Str) -> Reply? {
 
   // A cork's true fate is told when it's released, and again if the player asks for it again.
   claim if parse(line, game.chart.level.width) returns some(:cork(patch))
-      and ((old game.chart).corks.has(patch)
-        or (old game.chart).corks.size < game.chart.level.corks) {
+      and ((old game.chart).corks.has(patch) or not is_refused(old game.chart, :cork(patch))) {
     game.chart.reports.at(patch) is some(fate)
       and has_fate(game.hidden().sea, patch, fate)
       and result is some(reply)
@@ -122,11 +123,12 @@ pub fn respond(edit game: Game, line: Str) -> Reply? {
   }
 
   // The answer to a line that's refused or isn't understood ends with the plan that stands, unless
-  // it repeats a cork's report.
+  // it repeats or foretells a cork's report.
   spec is_turned_down = if parse(line, (old game).chart.level.width) returns parsed {
     parsed is some(command)
       and is_refused(old game.chart, command)
-      and not (command is :cork(patch) and (old game.chart).corks.has(patch))
+      and not (command is :cork(patch)
+        and is_foretold((old game).chart.level.width, (old game.chart).reports, patch))
   } else {
     true
   }
@@ -148,7 +150,7 @@ pub fn respond(edit game: Game, line: Str) -> Reply? {
 
   perform(edit game, try command) catch reason {
     text = describe_refusal(game.chart, reason)
-    if reason is :already_released(_, _) { return Reply { text } }
+    if reason is :already_released(_, _) | :foretold(_, _) { return Reply { text } }
     Reply { text: text + plan_reminder(game.chart) }
   }
 }
@@ -257,6 +259,13 @@ fn report(patch: Patch, fate: Fate, width: Width) -> Text {
   }
 }
 
+fn foretold_report(patch: Patch, fate: Fate, width: Width) -> Text {
+  match fate {
+    :lands(beach, days) => "A cork from {patch_name(patch)} would wash up on beach {beach_name(beach, width)} after {days.with_noun("day", "days")}."
+    :circles => "A cork from {patch_name(patch)} would circle forever."
+  }
+}
+
 fn inked(chart: Chart) -> List<Patch> {
   patches(chart.level.width).filter(patch => chart.ink.at(patch) is not none)
 }
@@ -289,6 +298,7 @@ fn describe_refusal(chart: Chart, reason: Refusal) -> Text {
     :no_corks_left => "You have no corks left. Make a plan, and launch."
     :already_released(patch, fate) =>
       "You tried that patch, so keep your cork. {report(patch, fate, chart.level.width)}"
+    :foretold(patch, fate) => "Your reports already settle that, so no cork is spent.\n{foretold_report(patch, fate, chart.level.width)}"
     :not_a_launch_point => "The duck has to start on the west coast, in column A."
     :too_many_strokes => "The duck has only {strokes(chart)}."
     :two_strokes_at(patch) => "Give {patch_name(patch)} only one stroke."

@@ -47,7 +47,7 @@ test "a trail that crosses an inked patch twice is corrected once" {
 test "each refusal says why" {
   expect last_answer("cork C3; cork C3")
     == "You tried that patch, so keep your cork. The cork from C3 circles forever."
-  expect last_answer("c a1; c a2; c a3; c a4; c b1; c b2; c b3")
+  expect last_answer("c a2; c a1; c a3; c a4; c b1; c d1; c d4")
     == "You have no corks left. Make a plan, and launch."
   expect last_answer("plan B1") == "The duck has to start on the west coast, in column A."
   expect last_answer("plan A1 A1 e B1 e") == "The duck has only 1 paddle stroke."
@@ -86,7 +86,7 @@ fn cork_counts(text: Str) -> List<Int> {
   var counts = List<Int>()
   for i in 1..words.size {
     if not words[i].starts_with("cork") { continue }
-    if words[i - 1] == "no" { counts.push(0) }
+    if words[i - 1] == "no" and words[i].starts_with("corks") { counts.push(0) }
     if words[i - 1].to_int() is some(count) { counts.push(count) }
   }
 
@@ -186,16 +186,13 @@ test "on every level, any two seas that give the same reports look the same from
   moves: List<Move>,
 ) {
   sea = Sea { width: level.width, currents }
-  corks = moves.filter_map(move => if move is :cork(patch) and patch.is_within(sea.width) {
-    patch
-  } else {
-    none
-  })
-
-  // The seas may differ for a cork that comes too late, and its refusal mustn't show that.
-  twin = twin_of(sea, Set.of(corks).keys().first_items(level.corks), others)
   harbor = Beach { patch: Patch { column: sea.width - 1, row: 0 }, side: :east }
   puzzle = Puzzle { ..small_puzzle(), level, sea, harbor }
+  var trial = Game(puzzle)
+  for move in moves { _ = respond(edit trial, move.line()) }
+
+  // The seas may differ for a cork that comes too late, and its refusal mustn't show that.
+  twin = twin_of(sea, trial.chart.corks, others)
   var first = Game(puzzle), second = Game(Puzzle { ..puzzle, seed: 1, sea: twin })
   expect welcome(first.chart) == welcome(second.chart)
   for move in moves {

@@ -1,12 +1,6 @@
-import ./halts { all_halts }
+import ./halts { stops_at }
 import ./puzzle { deal }
 import ./samples { all_at, at, beach, reports_of, sea_of }
-
-fn stops_at(places: [Patch]) -> Stops {
-  var stops = Grid.filled(false)
-  for patch in places { stops.set(patch, true) }
-  stops
-}
 
 fn watched_halt(sea: Sea, stops: Stops, from: Patch) -> Halt {
   var here = from

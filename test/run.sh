@@ -10,7 +10,7 @@ expect_text() {
 # the replay gave away.
 for seed in 0 1 2 3 4 5 6 7 8 18446744073709551615; do
   {
-    for patch in A1 C1 E1 B2 D2 C3 E3 B4 D4 A5 C5 E5 B6 F6 F2 D6; do
+    for patch in A1 C1 E1 B2 D2 C3 E3 B4 D4 A5 C5 E5 B6 F6 F2 D6 B1 D1 F1 A2 A3 F3 F4 A6 C6; do
       printf 'cork %s\nhint\n' $patch
     done
     printf 'plan A1\nlaunch\n'
