@@ -1,0 +1,45 @@
+// Says where a gamble's doubt begins, and where a cork might help. It's never given the real sea.
+import ./courses { stroke_patches }
+import ./foretelling { foretold_fate }
+import ./geometry { Patch, Width, patches }
+import ./halts { Stops }
+import ./hints { Fates, certain_arrows }
+import ./sketch { sea_with_other_halt }
+import ./voyage { Plan, Stroke }
+
+// Skips the strokes that the duck is sure to use, and then follows the forced currents. The plan
+// has to be a gamble.
+pub fn first_doubt(width: Width, reports: Fates, plan: Plan) -> Patch {
+  var here = plan.start, unspent = stroke_patches(plan)
+  while sure_stroke(width, reports, plan, unspent, here) is some(stroke) {
+    unspent.set(stroke.patch, false)
+    here = stroke.patch.neighbor(stroke.direction, width) else panic("a gamble has no sure landing")
+  }
+
+  certain = certain_arrows(width, reports)
+  for _ in patches(width) {
+    current = certain.at(here) else return here
+    here = here.neighbor(current, width) else panic("a gamble has no sure landing")
+  }
+
+  panic("a gamble has no sure loop")
+}
+
+// Returns the stroke that a duck on this patch uses next in every sea that fits, if there is one.
+fn sure_stroke(width: Width, reports: Fates, plan: Plan, unspent: Stops, here: Patch) -> Stroke? {
+  plan.strokes.first_where(stroke => if unspent.at(here) {
+    stroke.patch == here
+  } else {
+    unspent.at(stroke.patch)
+      and sea_with_other_halt(width, reports, unspent, here, :at(stroke.patch)) is none
+  })
+}
+
+// Returns the nearest patch that isn't foretold. A tie goes to the first in reading order.
+pub fn nearest_unsettled(width: Width, reports: Fates, doubt: Patch) -> Patch? {
+  for patch in patches(width).sorted_by(each => (each.distance_to(doubt), each.row, each.column)) {
+    if foretold_fate(width, reports, patch) is none { return patch }
+  }
+
+  none
+}
