@@ -1,15 +1,40 @@
-// Says where a gamble's doubt begins, and where a cork might help. It's never given the real sea.
+// Answers `check`: the verdict on a plan, where a gamble's doubt begins, and where a cork might
+// help. It's given the chart, and never the real sea.
+import ./chart { Chart }
 import ./courses { stroke_patches }
 import ./foretelling { foretold_fate }
 import ./geometry { Patch, Width, patches }
 import ./halts { Stops }
 import ./hints { Fates, certain_arrows }
+import ./notation { patch_name, plan_command }
 import ./sketch { sea_with_other_halt }
+import ./verdict { judge }
 import ./voyage { Plan, Stroke }
+
+pub fn check_plan(chart: Chart, plan: Plan) -> Text {
+  finding: Text = match judge(chart.level.width, chart.reports, chart.harbor, plan) {
+    :sure_win => "This plan is sure to win."
+    :no_win => "This plan can't win."
+    :gamble => "This plan is a gamble. {advise(chart, plan)}"
+  }
+
+  "Checking: {plan_command(plan)}\n{finding}"
+}
+
+fn advise(chart: Chart, gamble: Plan) -> Text {
+  doubt = first_doubt(chart.level.width, chart.reports, gamble)
+  var advice = "The first doubt is at {patch_name(doubt)}."
+  if chart.corks_left() > 0
+      and nearest_unsettled(chart.level.width, chart.reports, doubt) is some(patch) {
+    advice.add("\nTry a cork on {patch_name(patch)}.")
+  }
+
+  advice
+}
 
 // Skips the strokes that the duck is sure to use, and then follows the forced currents. The plan
 // has to be a gamble.
-pub fn first_doubt(width: Width, reports: Fates, plan: Plan) -> Patch {
+fn first_doubt(width: Width, reports: Fates, plan: Plan) -> Patch {
   var here = plan.start, unspent = stroke_patches(plan)
   while sure_stroke(width, reports, plan, unspent, here) is some(stroke) {
     unspent.set(stroke.patch, false)
@@ -36,7 +61,7 @@ fn sure_stroke(width: Width, reports: Fates, plan: Plan, unspent: Stops, here: P
 }
 
 // Returns the nearest patch that isn't foretold. A tie goes to the first in reading order.
-pub fn nearest_unsettled(width: Width, reports: Fates, doubt: Patch) -> Patch? {
+fn nearest_unsettled(width: Width, reports: Fates, doubt: Patch) -> Patch? {
   for patch in patches(width).sorted_by(each => (each.distance_to(doubt), each.row, each.column)) {
     if foretold_fate(width, reports, patch) is none { return patch }
   }

@@ -12,6 +12,7 @@ pub type Command =
   | erase(List<Patch>)
   | hint
   | plan(Plan)
+  | check
   | launch
   | chart
   | help
@@ -38,9 +39,10 @@ pub fn parse(line: Str, width: Width) -> Command? {
       :plan(Plan { start: read_patch(start, width), strokes: read_strokes(words[2..], width) })
     ["plan", ..] =>
       fail usage("a launch point, then a patch and a direction for each stroke", "plan A3 B3 e")
+    ["check"] => :check
     ["launch"] => :launch
-    ["launch", ..] => fail Mistake {
-      message: "Set your course with plan, and then type launch by itself.",
+    ["check" | "launch", ..] => fail Mistake {
+      message: "Set your course with plan, and then type {words[0]} by itself.",
     }
     ["hint"] => :hint
     ["chart"] => :chart

@@ -43,6 +43,7 @@ test "a command with missing or extra words is refused" {
     "erase",
     "plan",
     "plan A1 B1",
+    "check A1",
     "launch A1",
     "hint A1",
     "swim",

@@ -1,12 +1,14 @@
 // A plain model of the game, written from the rules alone. It plays beside the real one, and reads
 // only what's printed. It shares no code with it but the searches of the seas that fit, which have
 // their own claims and tests.
+import ./advice { check_plan }
+import ./chart { Chart }
 import ./foretelling { foretold_fate }
 import ./game { Game }
 import ./geometry { Beach, Coordinate, Direction, Grid, Patch }
 import ./hints { certain_arrows }
 import ./puzzle { Level, Puzzle, deal }
-import ./samples { Move, Strokes, name_of, small_puzzle }
+import ./samples { Move, Strokes, at, name_of, small_puzzle }
 import ./sea { Fate, Sea }
 import ./session { respond }
 import ./voyage { Plan }
@@ -23,6 +25,7 @@ data Day { from: Patch, is_paddled: Bool, line: Text }
 type Model {
   level: Level,
   currents: Grid<Direction>,
+  harbor: Beach,
   reports: Map<Patch, Fate> = Map(),
   ink: Grid<Direction?> = Grid.filled(none),
   pencil: Map<Patch, Direction> = Map(),
@@ -107,6 +110,7 @@ fn Model.make(edit self, move: Move) -> Expected {
       @plan = Plan { start, strokes }
       :words("By your chart: {name_of(start)}")
     }
+    :check => @check()
     :chart => :chart([])
     :help => :words("A bath duck dreams of the harbor")
     :nonsense => :refusal("That isn't a command")
@@ -145,6 +149,22 @@ fn Model.release(edit self, patch: Patch) -> Expected {
   if @reports.size == @level.corks { return :refusal("no corks left") }
   @reports[patch] = fate
   :chart([report])
+}
+
+// The answer is that of a chart with no ink or pencil on it, and the launch mustn't belie it.
+fn Model.check(self) -> Expected {
+  plan = @plan else return :refusal("needs a plan first")
+  bare = Chart { level: @level, harbor: @harbor, corks: @reports.keys(), reports: @report_grid() }
+  text = check_plan(bare, plan)
+  is_won = @float(plan).0 is :lands(beach, _) and beach == @harbor
+  expect text.starts_with("Checking: {@course() else ""}\nThis plan ")
+  expect not text.contains(if is_won { "can't win" } else { "sure to win" })
+
+  if text.cut_text("\nTry a cork on ").1 is some(advised) {
+    expect @reports.size < @level.corks and not @is_foretold(at(advised))
+  }
+
+  :exactly(text)
 }
 
 fn Model.draw(edit self, start: Patch, trail: [Direction]) -> Expected {
@@ -274,7 +294,8 @@ fn answer(edit game: Game, line: Str) -> Text {
 
 // Makes the moves in both, launches, and returns the replay.
 fn play_both(puzzle: Puzzle, moves: [Move]) -> Text {
-  var game = Game(puzzle), model = Model { level: puzzle.level, currents: puzzle.sea.currents }
+  var game = Game(puzzle)
+  var model = Model { level: puzzle.level, currents: puzzle.sea.currents, harbor: puzzle.harbor }
   for move in moves {
     reply = answer(edit game, move.line())
     match model.make(move) {
@@ -317,7 +338,7 @@ test "the model agrees on the replay of any voyage" (
 ) {
   harbor = Beach { patch: Patch { column: 5, row: 1 }, side: :east }
   puzzle = Puzzle { ..small_puzzle(), level: :ocean, sea: Sea { width: 6, currents }, harbor }
-  _ = play_both(puzzle, [:plan(false, row, []), :plan(false, row, strokes)])
+  _ = play_both(puzzle, [:plan(false, row, []), :plan(false, row, strokes), :check])
 }
 
 // Generated moves seldom use up the corks, pencil where there's ink, or win.
@@ -330,6 +351,6 @@ test "the model agrees on a dealt sea, with guesses, a cork too many and a winni
   moves.extend(all.map(patch => Move.cork(patch)))
   moves.extend(all.map(patch => Move.pencil(patch, [:south])))
   moves.push(:plan(false, puzzle.solution.start.row, puzzle.solution.strokes))
-  moves.extend([:cork(all[0]), :cork(all[1]), :nonsense])
+  moves.extend([:cork(all[0]), :cork(all[1]), :nonsense, :check])
   expect play_both(puzzle, moves).contains("You win.")
 }

@@ -56,6 +56,7 @@ pub type Move =
   | erase_all
   | hint
   | plan(is_inland: Bool, row: Coordinate, Strokes)
+  | check
   | chart
   | help
   | nonsense
@@ -76,6 +77,7 @@ pub fn Move.line(self) -> Text {
       words = strokes.map(stroke => " {name_of(stroke.patch)} {stroke.direction}")
       "plan {if is_inland { "B" } else { "A" }}{row + 1}{words.join("")}"
     }
+    :check => "check"
     :chart => "chart"
     :help => "help"
     :nonsense => "swim"

@@ -1,4 +1,5 @@
 // Turns each line that the player types into a move, and words the answer.
+import ./advice { check_plan }
 import ./chart { Chart }
 import ./command { Command, Mark, Mistake, parse }
 import ./drawing { draw_chart }
@@ -23,6 +24,7 @@ const commands = """
   erase B3 C3     rub out pencil marks, or erase all
   hint            ink in every arrow that your reports force
   plan A3 B3 e    launch from A3 and paddle east at B3, but only on paper
+  check           ask whether your reports make the plan sure to win
   launch          commit your only duck to the plan
   chart, help, quit
   """
@@ -64,7 +66,7 @@ spec fn is_refused(chart: Chart, command: Command) -> Bool {
     :cork(patch) =>
       is_foretold(chart.level.width, chart.reports, patch) or chart.corks.size == chart.level.corks
     :plan(plan) => not chart.level.allows(plan)
-    :launch => chart.plan is none
+    :check | :launch => chart.plan is none
     :pencil(_) | :erase(_) | :hint | :chart | :help | :quit => false
   }
 }
@@ -86,7 +88,7 @@ spec fn keeps_to_its_part(before: Chart, command: Command, after: Chart) -> Bool
       }
     :hint => identical(after, Chart { ..before, ink: after.ink })
     :plan(plan) => identical(after, Chart { ..before, plan })
-    :launch | :chart | :help | :quit => identical(after, before)
+    :check | :launch | :chart | :help | :quit => identical(after, before)
   }
 }
 
@@ -196,6 +198,10 @@ fn perform(edit game: Game, command: Command) -> Reply {
     :plan(plan) => {
       game.set_plan(plan)
       Reply { text: "{rehearse(game.chart, plan)}\nType launch to commit to this plan." }
+    }
+    :check => {
+      plan = game.chart.plan else fail Refusal.no_plan
+      Reply { text: check_plan(game.chart, plan) }
     }
     :launch => Reply { text: replay(game.launch()), is_last: true }
     :chart => Reply { text: overview(game.chart) }

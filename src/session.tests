@@ -128,6 +128,7 @@ table Verb | word: Str {
   erase    | "erase"
   hint     | "hint"
   plan     | "plan"
+  check    | "check"
   chart    | "chart"
   help     | "help"
 }
