@@ -14,6 +14,14 @@ pub fn stops_at(places: [Patch]) -> Stops {
 // The first stop that a drift moves onto, or else how it ends.
 pub type Halt = at(Patch) | ashore(Beach) | circles
 
+pub fn Halt.distance_from(self, patch: Patch) -> Int {
+  match self {
+    :at(stop) => patch.distance_to(stop)
+    :ashore(beach) => patch.distance_to(beach.patch)
+    :circles => 0
+  }
+}
+
 // For some patches, where a drift that starts there halts.
 pub type Halts = Grid<Halt?>
 

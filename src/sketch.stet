@@ -5,7 +5,7 @@
 // And a sketch is dropped as soon as any of its drifts is walled off from its halt.
 import ./geometry { Beach, Direction, Grid, Patch, Width, max_width, patches }
 import ./halts { Halt, Halts, Stops, all_halts, destination }
-import ./hints { Fates, Search, can_wait }
+import ./hints { Consequence, Fates, Search, can_wait }
 import ./sea { Fate, Sea }
 
 const all_patches = patches(max_width)
@@ -17,16 +17,27 @@ type Sketch {
   fates: Fates,
   halts: Halts,
   arrows: Grid<Direction?> = Grid.filled(none),
+  tracks: Grid<Direction?> = Grid.filled(none),  // the currents that corks take toward a beach
 }
 
 // The route that's being drawn: where it has got to, and the patches that it may no longer enter.
 data Pen { tip: Patch, halt: Halt, passed: Grid<Bool> = Grid.filled(false) }
 
 pub fn sea_with_halts(width: Width, reports: Fates, stops: Stops, halts: Halts) -> Sea? {
-  Sketch { search: Search { width }, stops, fates: reports, halts }.finish()
+  Sketch { search: Search { width }, stops, fates: with_last_days(reports), halts }.finish()
 }
 
-// Looks for a sea in which one drift halts anywhere else.
+// A cork spends its last day beside its beach. Writing that down first rules out many a route.
+fn with_last_days(reports: Fates) -> Fates {
+  var fates = copy reports
+  for patch in all_patches {
+    if reports.at(patch) is some(:lands(beach, _)) { fates.set(beach.patch, :lands(beach, 1)) }
+  }
+
+  fates
+}
+
+// Looks for a sea in which one drift halts anywhere else. The nearest halts are the likeliest.
 pub fn sea_with_other_halt(
   width: Width,
   reports: Fates,
@@ -34,7 +45,7 @@ pub fn sea_with_other_halt(
   from: Patch,
   halt: Halt,
 ) -> Sea? {
-  for other in all_halts(width, stops) {
+  for other in all_halts(width, stops).sorted_by(each => each.distance_from(from)) {
     var halts = Grid.filled<Halt?>(none)
     halts.set(from, other)
     if other != halt and sea_with_halts(width, reports, stops, halts) is some(sea) { return sea }
@@ -49,10 +60,12 @@ fn Sketch.finish(self) -> Sea? {
   if pen is some(counted) and @has_days(counted.tip) { return @draw(counted) }
   if @search.loose_end(@fates) is some((patch, fate))
       and (pen is none or pen?.halt == :circles or @search.rank(@fates, patch, fate) < can_wait) {
-    return @lead_on(patch, fate)
+    return @lead_on(patch)
   }
 
-  if pen is some(free) { return @draw(free) }
+  if pen is some(free) {
+    return if @fork() is some(patch) { @lead_on(patch) } else { @draw(free) }
+  }
 
   var sea = @search.chosen_sea(@fates)
   for patch in all_patches {
@@ -71,35 +84,49 @@ fn Sketch.unfinished_route(self, patch: Patch) -> Pen? {
 fn Sketch.next_route(self) -> Pen? {
   all_patches
     .filter_map(patch => @unfinished_route(patch))
-    .min_by(pen => (not @has_days(pen.tip), pen.halt is :circles, pen.distance_left()))
+    .min_by(pen => (not @has_days(pen.tip), pen.halt is :circles, pen.halt.distance_from(pen.tip)))
 }
 
-fn Pen.distance_left(self) -> Int {
-  match @halt {
-    :at(stop) => @tip.distance_to(stop)
-    :ashore(beach) => @tip.distance_to(beach.patch)
-    :circles => 0
-  }
+// Returns a patch from which a cork could still take another way to its beach. Until there's none,
+// corks make no walls, since a route could join one and leave by that way.
+fn Sketch.fork(self) -> Patch? {
+  all_patches.first_where(patch => {
+    @tracks.at(patch) is none
+      and @has_days(patch)
+      and Direction.all.any(current => @consequence(patch, current) is :spreads(_, _))
+  })
 }
 
-// Tries each way in which a cork could go on from a loose end.
-fn Sketch.lead_on(self, patch: Patch, fate: Fate) -> Sea? {
+// Tries each way in which a cork could go on from a patch.
+fn Sketch.lead_on(self, patch: Patch) -> Sea? {
   if @is_hopeless(none) { return none }
   for current in Direction.all {
-    if @search.consequence(@fates, patch, fate, current) is :spreads(next, later) {
-      var more = copy self
-      more.spread(next, later)
-      if more.finish() is some(sea) { return sea }
-    }
+    if @with_current(patch, current) is some(more) and more.finish() is some(sea) { return sea }
   }
 
   none
 }
 
-// A route that's already drawn from the patch may not give this fate, so it has to be drawn again.
-fn Sketch.spread(edit self, patch: Patch, fate: Fate) {
-  @fates.set(patch, fate)
-  @arrows.set(patch, none)
+fn Sketch.consequence(self, patch: Patch, current: Direction) -> Consequence {
+  if @tracks.at(patch) is some(track) and track != current { return :impossible }
+  fate = @fates.at(patch) else return :nothing_new
+  @search.consequence(@fates, patch, fate, current)
+}
+
+fn Sketch.with_current(self, patch: Patch, current: Direction) -> Sketch? {
+  consequence = @consequence(patch, current)
+  if consequence is :impossible { return none }
+
+  var more = copy self
+  if @has_days(patch) { more.tracks.set(patch, current) }
+  if consequence is :spreads(next, later) {
+    more.fates.set(next, later)
+
+    // A route that's already drawn from there may not give this fate, so it has to be drawn again.
+    more.arrows.set(next, none)
+  }
+
+  more
 }
 
 // Tries each way in which a route could go on, until it halts or joins one that's drawn.
@@ -116,16 +143,8 @@ fn Sketch.draw_toward(self, pen: Pen, arrow: Direction) -> Sea? {
   step = @step(pen, pen.tip, arrow)
   if step is :blocked { return none }
 
-  var more = copy self
+  var more = try @with_current(pen.tip, arrow)
   more.arrows.set(pen.tip, arrow)
-  if @fates.at(pen.tip) is some(fate) {
-    match @search.consequence(@fates, pen.tip, fate, arrow) {
-      :impossible => return none
-      :nothing_new => {}
-      :spreads(next, later) => more.spread(next, later)
-    }
-  }
-
   :enters(tip) = step else return more.finish()
   more.halts.set(tip, pen.halt)
   if more.arrows.at(tip) is not none { return more.finish() }
@@ -135,6 +154,7 @@ fn Sketch.draw_toward(self, pen: Pen, arrow: Direction) -> Sea? {
 type Step = blocked | arrives | enters(Patch)
 
 fn Sketch.step(self, pen: Pen, from: Patch, side: Direction) -> Step {
+  if @consequence(from, side) is :impossible { return :blocked }
   next = from.neighbor(side, @search.width) else {
     return if pen.halt == :ashore(Beach { patch: from, side }) { :arrives } else { :blocked }
   }
@@ -196,25 +216,42 @@ fn Sketch.destinations(self) -> Halts? {
   }
 }
 
-// Floods the patches that the route could still enter, to see whether it could ever arrive.
+// A loop needs room for two moves, and any other halt has to be within reach.
 fn Sketch.is_walled_off(self, pen: Pen, ends: Halts) -> Bool {
-  if pen.halt is :circles { return false }
+  if pen.halt is not :circles { return not @can_arrive(pen, ends) }
+  not Direction.all.any(first => {
+    @open_step(pen, ends, pen.tip, first) is :enters(next)
+      and Direction.all.any(second => @open_step(pen, ends, next, second) is :enters(_))
+  })
+}
 
+// Floods the patches that the route could still enter.
+fn Sketch.can_arrive(self, pen: Pen, ends: Halts) -> Bool {
   var seen = Grid.filled(false), waiting: List<Patch> = [pen.tip]
   seen.set(pen.tip, true)
-  end = ends.at(pen.tip)
   while waiting.pop() is some(patch) {
     for side in Direction.all {
-      step = @step(pen, patch, side)
-      if step is :arrives { return false }
-      if step is :enters(next)
-          and not seen.at(next)
-          and (end is none or ends.at(next) is none or ends.at(next) == end) {
+      step = @open_step(pen, ends, patch, side)
+      if step is :arrives { return true }
+      if step is :enters(next) and not seen.at(next) {
         seen.set(next, true)
         waiting.push(next)
       }
     }
   }
 
-  true
+  false
+}
+
+// A route can't enter a patch that has another destination.
+fn Sketch.open_step(self, pen: Pen, ends: Halts, from: Patch, side: Direction) -> Step {
+  step = @step(pen, from, side)
+  if step is :enters(next)
+      and ends.at(pen.tip) is some(own)
+      and ends.at(next) is some(other)
+      and own != other {
+    return :blocked
+  }
+
+  step
 }
