@@ -75,6 +75,9 @@ pub fn patches(width: Width) -> List<Patch> {
   all
 }
 
+// The patches of the largest sea.
+pub const all_patches = patches(max_width)
+
 // One value for each patch. It has room for the largest sea, and a smaller one uses its northwest
 // corner.
 pub type Grid<T: Plain> { cells: [T; max_patches] }

@@ -3,12 +3,10 @@
 // The ocean has millions of routes between two patches, so the search tries few of them. Unless a
 // report counts its days, a route never passes beside itself, since the shortcut would do as well.
 // And a sketch is dropped as soon as any of its drifts is walled off from its halt.
-import ./geometry { Beach, Direction, Grid, Patch, Width, max_width, patches }
+import ./geometry { Beach, Direction, Grid, Patch, Width, all_patches }
 import ./halts { Halt, Halts, Stops, all_halts, destination }
 import ./hints { Consequence, Fates, Search, can_wait }
 import ./sea { Fate, Sea }
-
-const all_patches = patches(max_width)
 
 // A sea that's partly drawn. A patch is unfinished if it has a halt, but no arrow toward it yet.
 type Sketch {

@@ -23,7 +23,7 @@ for seed in 0 1 2 3 4 5 6 7 8 18446744073709551615; do
   expect_text 'You win.'
 done
 
-# Each of these checks once took seconds.
+# These are among the slowest checks that were found for earlier searches.
 quick_check() {
   { printf 'cork %s\n' $2; printf 'plan %s\ncheck\n' "$3"; } > in
   timeout 2 "$PROGRAM" --level ocean --seed $1 < in > out || { echo "sea $1 failed"; exit 1; }
@@ -33,6 +33,8 @@ quick_check() {
 quick_check 417523 'A5 D6' 'A2 E4 w C6 n F5 s' "can't win"
 quick_check 755219 'F6 F2 B3' 'A5 F1 e A2 s A1 s' "can't win"
 quick_check 805770 'A5 B6' 'A1 E3 s D6 e D1 e' "can't win"
+quick_check 431560 'F5 B1 B6 F1' 'A1 B2 e E1 w F3 s' "can't win"
+quick_check 683571 'C1 D1 C3 E1 D3' 'A3 D5 w A1 s C1 w' "can't win"
 quick_check 158945 'C4 B6 C5 D6 F2 C3 C6' 'A6 A3 e A5 e D1 s' 'The first doubt is at A6.'
 
 # A folder is input that can't be read.
