@@ -67,7 +67,7 @@ pub fn certain_arrows(width: Width, reports: Fates) -> Grid<Direction?> {
 // A search for a sea that doesn't have the banned arrow.
 pub data Search { width: Width, banned: (Patch, Direction)? = none }
 
-spec fn Search.accepts(self, sea: Sea, fates: Fates) -> Bool {
+pub spec fn Search.accepts(self, sea: Sea, fates: Fates) -> Bool {
   fits(sea, @width, fates)
     and (if @banned is some((patch, current)) { sea.currents.at(patch) != current })
 }

@@ -4,9 +4,14 @@
 // report counts its days, a route never passes beside itself, since the shortcut would do as well.
 // And a sketch is dropped as soon as any of its drifts is walled off from its halt.
 import ./geometry { Beach, Direction, Grid, Patch, Width, all_patches }
-import ./halts { Halt, Halts, Stops, all_halts, destination }
-import ./hints { Consequence, Fates, Search, can_wait }
-import ./sea { Fate, Sea }
+import ./halts {
+  Halt, Halts, Stops, all_halts, circles_to_the_end, days_to_halt, destination, drifts_on, end_of,
+  ends_as_fated, ends_as_its_halt, halt_beside, halt_of, halts_within, has_halts,
+}
+import ./hints { Consequence, Fates, Search, can_wait, consequence_holds, fits, has_one_fate }
+import ./sea { Fate, Sea, has_fate, lands }
+
+part proofs/sketch
 
 // A sea that's partly drawn. A patch is unfinished if it has a halt, but no arrow toward it yet.
 type Sketch {
@@ -22,14 +27,36 @@ type Sketch {
 data Pen { tip: Patch, halt: Halt, passed: Grid<Bool> = Grid.filled(false) }
 
 pub fn sea_with_halts(width: Width, reports: Fates, stops: Stops, halts: Halts) -> Sea? {
+  // It overlooks no sea.
+  claim if result is none {
+    every sea: Sea {
+      not (fits(sea, width, reports) and has_halts(sea, stops, halts))
+    }
+  }
+
   Sketch { search: Search { width }, stops, fates: with_last_days(reports), halts }.finish()
 }
 
 // A cork spends its last day beside its beach. Writing that down first rules out many a route.
 fn with_last_days(reports: Fates) -> Fates {
+  claim every sea: Sea {
+    if fits(sea, sea.width, reports) { fits(sea, sea.width, result) }
+  }
+
   var fates = copy reports
   for patch in all_patches {
-    if reports.at(patch) is some(:lands(beach, _)) { fates.set(beach.patch, :lands(beach, 1)) }
+    invariant every sea: Sea {
+      if fits(sea, sea.width, reports) { fits(sea, sea.width, fates) }
+    }
+
+    :lands(beach, days) = (reports.at(patch) else continue) else continue
+    prove every sea: Sea {
+      if fits(sea, sea.width, reports) { lands(sea, beach.patch, beach, 1) }
+    } by {
+      has_a_last_day(sea, patch, beach, days)
+    }
+
+    fates.set(beach.patch, :lands(beach, 1))
   }
 
   fates
@@ -43,7 +70,26 @@ pub fn sea_with_other_halt(
   from: Patch,
   halt: Halt,
 ) -> Sea? {
-  for other in all_halts(width, stops).sorted_by(each => each.distance_from(from)) {
+  claim if result is none and from.is_within(width) {
+    every sea: Sea {
+      if fits(sea, width, reports) { halt_of(sea, stops, from) == halt }
+    }
+  }
+
+  others = all_halts(width, stops).sorted_by(each => each.distance_from(from))
+  prove every sea: Sea {
+    if sea.width == width and from.is_within(width) { others.has(halt_of(sea, stops, from)) }
+  } by {
+    halts_within(sea, stops, from)
+  }
+
+  for tried, other in others {
+    invariant every sea: Sea {
+      if fits(sea, width, reports) and others[..tried].has(halt_of(sea, stops, from)) {
+        halt_of(sea, stops, from) == halt
+      }
+    }
+
     var halts = Grid.filled<Halt?>(none)
     halts.set(from, other)
     if other != halt and sea_with_halts(width, reports, stops, halts) is some(sea) { return sea }
@@ -54,6 +100,10 @@ pub fn sea_with_other_halt(
 
 // Whatever has its days counted has the least freedom, so it's drawn first.
 fn Sketch.finish(self) -> Sea? {
+  claim if result is none {
+    every sea: Sea { not @allows(sea) }
+  }
+
   pen = @next_route()
   if pen is some(counted) and @has_days(counted.tip) { return @draw(counted) }
   if @search.loose_end(@fates) is some((patch, fate))
@@ -80,6 +130,8 @@ fn Sketch.unfinished_route(self, patch: Patch) -> Pen? {
 }
 
 fn Sketch.next_route(self) -> Pen? {
+  claim if result is some(pen) { @is_fresh(pen) }
+
   all_patches
     .filter_map(patch => @unfinished_route(patch))
     .min_by(pen => (not @has_days(pen.tip), pen.halt is :circles, pen.halt.distance_from(pen.tip)))
@@ -97,8 +149,22 @@ fn Sketch.fork(self) -> Patch? {
 
 // Tries each way in which a cork could go on from a patch.
 fn Sketch.lead_on(self, patch: Patch) -> Sea? {
+  claim if result is none {
+    every sea: Sea { not @allows(sea) }
+  }
+
   if @is_hopeless(none) { return none }
-  for current in Direction.all {
+  for tried, current in Direction.all {
+    invariant every sea: Sea {
+      if @allows(sea) { Int(sea.currents.at(patch)) >= tried }
+    }
+
+    prove every sea: Sea {
+      if @allows(sea) and sea.currents.at(patch) == current { @bears(sea, patch, current) }
+    } by {
+      bears_its_current(self, sea, patch)
+    }
+
     if @with_current(patch, current) is some(more) and more.finish() is some(sea) { return sea }
   }
 
@@ -112,6 +178,11 @@ fn Sketch.consequence(self, patch: Patch, current: Direction) -> Consequence {
 }
 
 fn Sketch.with_current(self, patch: Patch, current: Direction) -> Sketch? {
+  claim if result is some(more) { more.stops == @stops and more.search == @search }
+  claim every sea: Sea {
+    if @allows(sea) and @bears(sea, patch, current) { result is some(more) and more.allows(sea) }
+  }
+
   consequence = @consequence(patch, current)
   if consequence is :impossible { return none }
 
@@ -129,8 +200,16 @@ fn Sketch.with_current(self, patch: Patch, current: Direction) -> Sketch? {
 
 // Tries each way in which a route could go on, until it halts or joins one that's drawn.
 fn Sketch.draw(self, pen: Pen) -> Sea? {
+  claim if result is none {
+    every sea: Sea { not @leads(sea, pen) }
+  }
+
   if @is_hopeless(pen) { return none }
-  for arrow in Direction.all {
+  for tried, arrow in Direction.all {
+    invariant every sea: Sea {
+      if @leads(sea, pen) { Int(@best_arrow(sea, pen)) >= tried }
+    }
+
     if @draw_toward(pen, arrow) is some(sea) { return sea }
   }
 
@@ -138,6 +217,16 @@ fn Sketch.draw(self, pen: Pen) -> Sea? {
 }
 
 fn Sketch.draw_toward(self, pen: Pen, arrow: Direction) -> Sea? {
+  claim if result is none {
+    every sea: Sea { not (@leads(sea, pen) and @best_arrow(sea, pen) == arrow) }
+  }
+
+  prove every sea: Sea {
+    if @leads(sea, pen) and @best_arrow(sea, pen) == arrow { @is_good_arrow(sea, pen, arrow) }
+  } by {
+    best_arrow_is_good(self, sea, pen)
+  }
+
   step = @step(pen, pen.tip, arrow)
   if step is :blocked { return none }
 
@@ -146,7 +235,12 @@ fn Sketch.draw_toward(self, pen: Pen, arrow: Direction) -> Sea? {
   :enters(tip) = step else return more.finish()
   more.halts.set(tip, pen.halt)
   if more.arrows.at(tip) is not none { return more.finish() }
-  more.draw(Pen { tip, halt: pen.halt, passed: @passed_after(pen) })
+  onward = Pen { tip, halt: pen.halt, passed: @passed_after(pen) }
+  prove every sea: Sea {
+    if @leads(sea, pen) and @is_good_arrow(sea, pen, arrow) { more.leads(sea, onward) }
+  }
+
+  more.draw(onward)
 }
 
 type Step = blocked | arrives | enters(Patch)
@@ -168,10 +262,18 @@ fn Sketch.step(self, pen: Pen, from: Patch, side: Direction) -> Step {
 // Once a route leaves a patch, it has no need of that patch's neighbors, unless it has days to fill
 // or a loop to close.
 fn Sketch.passed_after(self, pen: Pen) -> Grid<Bool> {
+  claim every patch: Patch {
+    if result.at(patch) { @may_be_passed(pen, patch) }
+  }
+
   var passed = pen.passed
   if @has_days(pen.tip) or pen.halt is :circles { return passed }
   if not @stops.at(pen.tip) { passed.set(pen.tip, true) }
   for side in Direction.all {
+    invariant every patch: Patch {
+      if passed.at(patch) { @may_be_passed(pen, patch) }
+    }
+
     if pen.tip.neighbor(side, @search.width) is some(next) { passed.set(next, true) }
   }
 
@@ -179,6 +281,12 @@ fn Sketch.passed_after(self, pen: Pen) -> Grid<Bool> {
 }
 
 fn Sketch.is_hopeless(self, drawing: Pen?) -> Bool {
+  claim if result {
+    every sea: Sea {
+      if drawing is some(pen) { not @leads(sea, pen) } else { not @allows(sea) }
+    }
+  }
+
   ends = @destinations() else return true
   if drawing is some(pen) and @is_walled_off(pen, ends) { return true }
   all_patches.any(patch => {
@@ -189,13 +297,46 @@ fn Sketch.is_hopeless(self, drawing: Pen?) -> Bool {
 // Works out where corks end up, past any stops: a patch and its halt have the same destination.
 // Returns none if some patch would need two.
 fn Sketch.destinations(self) -> Halts? {
+  claim every sea: Sea {
+    if @allows(sea) { result is some(ends) and has_ends(sea, ends) }
+  }
+
   var ends = Grid.filled<Halt?>(none)
-  for patch in all_patches { ends.set(patch, @fates.at(patch).map(destination)) }
+  for patch in all_patches {
+    invariant every sea: Sea {
+      if @allows(sea) { has_ends(sea, ends) }
+    }
+
+    fate = @fates.at(patch) else continue
+    prove every sea: Sea {
+      if @allows(sea) { end_of(sea, patch) == destination(fate) }
+    } by {
+      ends_as_fated(sea, patch, fate)
+    }
+
+    ends.set(patch, destination(fate))
+  }
 
   loop {
+    invariant every sea: Sea {
+      if @allows(sea) { has_ends(sea, ends) }
+    }
+
     var is_settled = true
     for patch in all_patches {
+      invariant every sea: Sea {
+        if @allows(sea) { has_ends(sea, ends) }
+      }
+
       halt = @halts.at(patch) else continue
+      prove every sea: Sea {
+        if @allows(sea) {
+          end_of(sea, patch) == if halt is :at(stop) { end_of(sea, stop) } else { halt }
+        }
+      } by {
+        ends_as_its_halt(sea, @stops, patch)
+      }
+
       own = ends.at(patch)
       onward: Halt? = if halt is :at(stop) { ends.at(stop) } else { halt }
       if own == onward { continue }
@@ -216,7 +357,17 @@ fn Sketch.destinations(self) -> Halts? {
 
 // A loop needs room for two moves, and any other halt has to be within reach.
 fn Sketch.is_walled_off(self, pen: Pen, ends: Halts) -> Bool {
+  claim if result {
+    every sea: Sea { not (@leads(sea, pen) and has_ends(sea, ends)) }
+  }
+
   if pen.halt is not :circles { return not @can_arrive(pen, ends) }
+  prove every sea: Sea {
+    if @leads(sea, pen) and has_ends(sea, ends) { @has_room(sea, pen, ends) }
+  } by {
+    loop_has_room(self, sea, pen, ends)
+  }
+
   not Direction.all.any(first => {
     @open_step(pen, ends, pen.tip, first) is :enters(next)
       and Direction.all.any(second => @open_step(pen, ends, next, second) is :enters(_))
@@ -225,10 +376,28 @@ fn Sketch.is_walled_off(self, pen: Pen, ends: Halts) -> Bool {
 
 // Floods the patches that the route could still enter.
 fn Sketch.can_arrive(self, pen: Pen, ends: Halts) -> Bool {
+  claim if not result and pen.halt is not :circles {
+    every sea: Sea { not (@leads(sea, pen) and has_ends(sea, ends)) }
+  }
+
   var seen = Grid.filled(false), waiting: List<Patch> = [pen.tip]
   seen.set(pen.tip, true)
   while waiting.pop() is some(patch) {
-    for side in Direction.all {
+    invariant seen.at(pen.tip)
+    invariant every other: Patch, side: Direction {
+      if seen.at(other) and not waiting.has(other) {
+        stays_in(@open_step(pen, ends, other, side), seen)
+      }
+    }
+
+    for tried, side in Direction.all {
+      invariant seen.at(pen.tip)
+      invariant every other: Patch, way: Direction {
+        if seen.at(other) and not waiting.has(other) and (other != patch or Int(way) < tried) {
+          stays_in(@open_step(pen, ends, other, way), seen)
+        }
+      }
+
       step = @open_step(pen, ends, patch, side)
       if step is :arrives { return true }
       if step is :enters(next) and not seen.at(next) {
@@ -236,6 +405,12 @@ fn Sketch.can_arrive(self, pen: Pen, ends: Halts) -> Bool {
         waiting.push(next)
       }
     }
+  }
+
+  prove every sea: Sea {
+    if @leads(sea, pen) and has_ends(sea, ends) { pen.halt is :circles }
+  } by {
+    if pen.halt is not :circles { breaks_out(self, sea, pen, ends, seen, pen.tip) }
   }
 
   false

@@ -1,5 +1,5 @@
 // The duck's voyage: it drifts like a cork, except where the player has it paddle.
-import ./geometry { Beach, Direction, Grid, Patch, Width }
+import ./geometry { Beach, Direction, Grid, Patch, Width, marked }
 import ./sea { Sea }
 
 part proofs/voyage

@@ -50,7 +50,7 @@ proof fn keeps_circling(sea: Sea, from: Patch) {
 
 // The search never rules out the current that a fitting sea really has, or draws a false conclusion
 // from it.
-proof fn consequence_holds(search: Search, sea: Sea, fates: Fates, patch: Patch, fate: Fate) {
+pub proof fn consequence_holds(search: Search, sea: Sea, fates: Fates, patch: Patch, fate: Fate) {
   require search.accepts(sea, fates), fates.at(patch) == fate
   claim match search.consequence(fates, patch, fate, sea.currents.at(patch)) {
     :impossible => false

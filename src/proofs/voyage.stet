@@ -27,9 +27,3 @@ pub proof fn paddles_at_most_as_planned(sea: Sea, plan: Plan, legs: [Leg]) {
   spec paddled = legs.filter(leg => leg.is_paddled)
   pigeonhole(paddled, leg => leg.from, plan.strokes.map(stroke => stroke.patch))
 }
-
-spec fn marked(region: Grid<Bool>, patch: Patch) -> Grid<Bool> {
-  var larger = region
-  larger.set(patch, true)
-  larger
-}
