@@ -2,16 +2,19 @@
 // help. It's given the chart, and never the real sea.
 import ./chart { Chart }
 import ./courses { stroke_patches }
-import ./foretelling { foretold_fate }
+import ./foretelling { foretold_fate, is_foretold }
 import ./geometry { Patch, Width, patches }
 import ./halts { Stops }
-import ./hints { Fates, certain_arrows }
+import ./hints { Fates, certain_arrows, fits }
 import ./notation { patch_name, plan_command }
+import ./sea { Sea }
 import ./sketch { sea_with_other_halt }
 import ./verdict { judge }
 import ./voyage { Plan, Stroke }
 
 pub fn check_plan(chart: Chart, plan: Plan) -> Text {
+  proved require any sea: Sea { fits(sea, chart.level.width, chart.reports) }
+
   finding: Text = match judge(chart.level.width, chart.reports, chart.harbor, plan) {
     :sure_win => "This plan is sure to win."
     :no_win => "This plan can't win."
@@ -22,6 +25,8 @@ pub fn check_plan(chart: Chart, plan: Plan) -> Text {
 }
 
 fn advise(chart: Chart, gamble: Plan) -> Text {
+  proved require any sea: Sea { fits(sea, chart.level.width, chart.reports) }
+
   doubt = first_doubt(chart.level.width, chart.reports, gamble)
   var advice = "The first doubt is at {patch_name(doubt)}."
   if chart.corks_left() > 0
@@ -35,6 +40,8 @@ fn advise(chart: Chart, gamble: Plan) -> Text {
 // Skips the strokes that the duck is sure to use, and then follows the forced currents. The plan
 // has to be a gamble.
 fn first_doubt(width: Width, reports: Fates, plan: Plan) -> Patch {
+  proved require any sea: Sea { fits(sea, width, reports) }
+
   var here = plan.start, unspent = stroke_patches(plan)
   while sure_stroke(width, reports, plan, unspent, here) is some(stroke) {
     unspent.set(stroke.patch, false)
@@ -62,9 +69,19 @@ fn sure_stroke(width: Width, reports: Fates, plan: Plan, unspent: Stops, here: P
 
 // Returns the nearest patch that isn't foretold. A tie goes to the first in reading order.
 fn nearest_unsettled(width: Width, reports: Fates, doubt: Patch) -> Patch? {
-  for patch in patches(width).sorted_by(each => (each.distance_to(doubt), each.row, each.column)) {
-    if foretold_fate(width, reports, patch) is none { return patch }
+  claim if result is some(patch) {
+    patch.is_within(width) and not is_foretold(width, reports, patch)
   }
 
-  none
+  claim every other: Patch {
+    if other.is_within(width) and not is_foretold(width, reports, other) {
+      result is some(patch)
+        and (patch.distance_to(doubt), patch.row, patch.column)
+          <= (other.distance_to(doubt), other.row, other.column)
+    }
+  }
+
+  patches(width)
+    .sorted_by(patch => (patch.distance_to(doubt), patch.row, patch.column))
+    .first_where(patch => foretold_fate(width, reports, patch) is none)
 }

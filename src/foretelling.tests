@@ -1,4 +1,4 @@
-import ./geometry { patches }
+import ./geometry { Grid, patches }
 import ./plain { Place, only_fate, tiny_patch, tiny_width }
 import ./puzzle { Level, deal }
 import ./samples { all_at, at, beach, reports_of, sea_of }

@@ -1,6 +1,6 @@
 // A game in progress. Only this module sees the hidden sea, until the duck is launched.
 import ./chart { Chart }
-import ./foretelling { foretold_fate, is_foretold }
+import ./foretelling { foretells, foretold_fate, is_foretold }
 import ./geometry { Direction, Patch }
 import ./hints { certain_arrows, fits, is_forced }
 import ./puzzle { Level, Puzzle }
@@ -69,6 +69,17 @@ pub fn Game.release_cork(edit self, patch: Patch) -> Fate {
   claim if fails { identical(self, old self) }
   claim if fails :already_released(named, fate) {
     named == patch and has_fate(@puzzle.sea, patch, fate)
+  }
+
+  // A report that's already settled is told for free, even with no corks left, and is the true one.
+  claim if is_foretold(@chart.level.width, (old @chart).reports, patch) {
+    fails :already_released(_, _) or fails :foretold(_, _)
+  }
+
+  claim if fails :foretold(named, fate) {
+    named == patch
+      and foretells(@chart.level.width, @chart.reports, patch, fate)
+      and has_fate(@puzzle.sea, patch, fate)
   }
 
   claim if succeeds {

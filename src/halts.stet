@@ -7,6 +7,8 @@ part proofs/halts
 
 pub type Stops = Grid<Bool>
 
+pub const no_stops: Stops = Grid.filled(false)
+
 pub fn stops_at(places: [Patch]) -> Stops {
   claim every patch: Patch { result.at(patch) == places.has(patch) }
 
@@ -48,7 +50,7 @@ spec fn follow(sea: Sea, stops: Stops, from: Patch, crossed: Grid<Bool>) -> Drif
 
 pub spec fn halt_of(sea: Sea, stops: Stops, from: Patch) -> Halt {
   opaque
-  follow(sea, stops, from, unmarked).halt
+  follow(sea, stops, from, Grid.filled(false)).halt
 }
 
 pub spec fn days_to_halt(sea: Sea, stops: Stops, from: Patch) -> Int {
@@ -56,13 +58,11 @@ pub spec fn days_to_halt(sea: Sea, stops: Stops, from: Patch) -> Int {
 
   claim result >= 1
 
-  follow(sea, stops, from, unmarked).days
+  follow(sea, stops, from, Grid.filled(false)).days
 }
 
 // Where a cork ends up.
-pub spec fn end_of(sea: Sea, from: Patch) -> Halt { halt_of(sea, unmarked, from) }
-
-const unmarked = Grid.filled(false)
+pub spec fn end_of(sea: Sea, from: Patch) -> Halt { halt_of(sea, no_stops, from) }
 
 pub spec fn has_halts(sea: Sea, stops: Stops, halts: Halts) -> Bool {
   every patch: Patch {

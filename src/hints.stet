@@ -3,7 +3,7 @@
 // A cork that lands in five days passes a neighbor from which a cork would land on the same beach
 // in four. So the search spreads fates from patch to patch, until every fate that it has written
 // down leads on to the next one.
-import ./geometry { Beach, Direction, Grid, Patch, Width, max_width, patches }
+import ./geometry { Beach, Direction, Grid, Patch, Width, all_patches, max_width, patches }
 import ./sea { Days, Fate, Sea, has_fate, is_afloat, lands }
 
 part proofs/hints
@@ -18,9 +18,10 @@ pub spec fn fits(sea: Sea, width: Width, fates: Fates) -> Bool {
 }
 
 pub fn gives_reports(sea: Sea, width: Width, reports: Fates) -> Bool {
+  claim if result { fits(sea, width, reports) }
+
   sea.width == width
-    and patches(max_width)
-      .all(patch => reports.at(patch) is none or reports.at(patch) == sea.drift(patch))
+    and all_patches.all(patch => reports.at(patch) is none or reports.at(patch) == sea.drift(patch))
 }
 
 // Every sea that would give these reports has this current on this patch.

@@ -124,6 +124,16 @@ pub fn respond(edit game: Game, line: Str) -> Reply? {
       and tells(reply.text, fate, game.chart.level.width)
   }
 
+  // A foretold cork's answer ends with the true fate too.
+  claim if parse(line, game.chart.level.width) returns some(:cork(patch))
+      and not (old game.chart).corks.has(patch)
+      and is_foretold(game.chart.level.width, (old game.chart).reports, patch) {
+    result is some(reply) and any fate: Fate {
+      has_fate(game.hidden().sea, patch, fate)
+        and predicts(reply.text, fate, game.chart.level.width)
+    }
+  }
+
   // The answer to a line that's refused or isn't understood ends with the plan that stands, unless
   // it repeats or foretells a cork's report.
   spec is_turned_down = if parse(line, (old game).chart.level.width) returns parsed {
@@ -169,6 +179,16 @@ fn perform(edit game: Game, command: Command) -> Reply {
 
   claim if command is :cork(patch) and (old game.chart).corks.has(patch) {
     fails :already_released(_, fate) and game.chart.reports.at(patch) == fate
+  }
+
+  claim if command is :cork(patch)
+      and not (old game.chart).corks.has(patch)
+      and is_foretold(game.chart.level.width, (old game.chart).reports, patch) {
+    fails :foretold(_, fate) and has_fate(game.hidden().sea, patch, fate)
+  }
+
+  claim if fails :already_released(_, _) or fails :foretold(_, _) {
+    command is :cork(patch) and is_foretold(game.chart.level.width, game.chart.reports, patch)
   }
 
   // The plan that's rehearsed is the one that was set.
@@ -254,6 +274,14 @@ spec fn tells(text: [u8], fate: Fate, width: Width) -> Bool {
   ends_with(text, words)
 }
 
+spec fn predicts(text: [u8], fate: Fate, width: Width) -> Bool {
+  if fate is :circles {
+    ends_with(text, " would circle forever.")
+  } else {
+    tells(text, fate, width)
+  }
+}
+
 spec fn ends_with(text: [u8], end: [u8]) -> Bool { appears_at(text, end, text.size - end.size) }
 
 fn report(patch: Patch, fate: Fate, width: Width) -> Text {
@@ -266,6 +294,8 @@ fn report(patch: Patch, fate: Fate, width: Width) -> Text {
 }
 
 fn foretold_report(patch: Patch, fate: Fate, width: Width) -> Text {
+  claim predicts(result, fate, width)
+
   match fate {
     :lands(beach, days) => "A cork from {patch_name(patch)} would wash up on beach {beach_name(beach, width)} after {days.with_noun("day", "days")}."
     :circles => "A cork from {patch_name(patch)} would circle forever."
@@ -299,6 +329,7 @@ fn corrections(chart: Chart, places: [Patch]) -> Text {
 
 fn describe_refusal(chart: Chart, reason: Refusal) -> Text {
   claim if reason is :already_released(_, fate) { tells(result, fate, chart.level.width) }
+  claim if reason is :foretold(_, fate) { predicts(result, fate, chart.level.width) }
 
   match reason {
     :no_corks_left => "You have no corks left. Make a plan, and launch."

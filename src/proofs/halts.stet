@@ -72,7 +72,7 @@ proof fn halt_is_true(sea: Sea, stops: Stops, from: Patch) {
   claim halt_of(sea, stops, from) is :circles
     or halts_after(sea, stops, from, halt_of(sea, stops, from), days_to_halt(sea, stops, from))
 
-  follow_is_true(sea, stops, from, unmarked)
+  follow_is_true(sea, stops, from, Grid.filled(false))
 }
 
 proof fn halt_is_found(sea: Sea, stops: Stops, from: Patch, halt: Halt, days: Int) {
@@ -81,7 +81,7 @@ proof fn halt_is_found(sea: Sea, stops: Stops, from: Patch, halt: Halt, days: In
   }
 
   if halts_after(sea, stops, from, halt, days) {
-    follow_finds(sea, stops, from, unmarked, halt, days)
+    follow_finds(sea, stops, from, Grid.filled(false), halt, days)
   }
 }
 
@@ -131,17 +131,17 @@ proof fn ends_past_halt(sea: Sea, stops: Stops, from: Patch) {
   decreases days_to_halt(sea, stops, from)
 
   drifts_on(sea, stops, from)
-  drifts_on(sea, unmarked, from)
+  drifts_on(sea, no_stops, from)
   if sea.downstream(from) is some(next) and not stops.at(next) { ends_past_halt(sea, stops, next) }
 }
 
 proof fn halts_before_end(sea: Sea, stops: Stops, from: Patch) {
   require end_of(sea, from) is not :circles
   claim halt_of(sea, stops, from) is not :circles
-  decreases days_to_halt(sea, unmarked, from)
+  decreases days_to_halt(sea, no_stops, from)
 
   drifts_on(sea, stops, from)
-  drifts_on(sea, unmarked, from)
+  drifts_on(sea, no_stops, from)
   if sea.downstream(from) is some(next) { halts_before_end(sea, stops, next) }
 }
 
@@ -163,19 +163,19 @@ proof fn ends_where_it_lands(sea: Sea, from: Patch, beach: Beach, days: Int) {
   claim end_of(sea, from) == :ashore(beach)
   decreases days
 
-  drifts_on(sea, unmarked, from)
+  drifts_on(sea, no_stops, from)
   if sea.downstream(from) is some(next) { ends_where_it_lands(sea, next, beach, days - 1) }
 }
 
 proof fn ends_afloat(sea: Sea, from: Patch, days: Int) {
   claim if end_of(sea, from) is :circles { is_afloat(sea, from, days) }
-  claim if end_of(sea, from) is not :circles and days >= days_to_halt(sea, unmarked, from) {
+  claim if end_of(sea, from) is not :circles and days >= days_to_halt(sea, no_stops, from) {
     not is_afloat(sea, from, days)
   }
 
   decreases days
 
-  drifts_on(sea, unmarked, from)
+  drifts_on(sea, no_stops, from)
   if days >= 1 and sea.downstream(from) is some(next) { ends_afloat(sea, next, days - 1) }
 }
 
@@ -189,7 +189,7 @@ pub proof fn circles_to_the_end(sea: Sea, from: Patch) {
     ends_afloat(sea, from, days.count)
   }
 
-  spec all = Days { count: days_to_halt(sea, unmarked, from) }
+  spec all = Days { count: days_to_halt(sea, no_stops, from) }
   ends_afloat(sea, from, all.count)
 }
 
