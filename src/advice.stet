@@ -9,33 +9,49 @@ import ./hints { Fates, certain_arrows, fits }
 import ./notation { patch_name, plan_command }
 import ./sea { Sea }
 import ./sketch { sea_with_other_halt }
-import ./verdict { judge }
+import ./verdict { judge, may_end }
 import ./voyage { Plan, Stroke }
 
-pub fn check_plan(chart: Chart, plan: Plan) -> Text {
-  proved require any sea: Sea { fits(sea, chart.level.width, chart.reports) }
+pub const sure_to_win = "This plan is sure to win."
+pub const cannot_win = "This plan can't win."
 
-  finding: Text = match judge(chart.level.width, chart.reports, chart.harbor, plan) {
-    :sure_win => "This plan is sure to win."
-    :no_win => "This plan can't win."
-    :gamble => "This plan is a gamble. {advise(chart, plan)}"
+pub fn check_lines(chart: Chart, plan: Plan) -> List<Text> {
+  proved require any sea: Sea { fits(sea, chart.level.width, chart.reports) }
+  proved require plan.start.is_within(chart.level.width)
+
+  spec may_win = may_end(chart.level.width, chart.reports, chart.harbor, plan, true)
+  spec may_lose = may_end(chart.level.width, chart.reports, chart.harbor, plan, false)
+  claim 2 <= result.size <= 3
+  claim (result[1] == sure_to_win) == (may_win and not may_lose)
+  claim (result[1] == cannot_win) == not may_win
+  claim result[1].starts_with("This plan is a gamble.") == (may_win and may_lose)
+
+  // It advises no cork that the player couldn't spend.
+  claim if result.get(2) is some(advice) {
+    chart.corks_left() > 0 and any patch: Patch {
+      advice == suggestion(patch) and not is_foretold(chart.level.width, chart.reports, patch)
+    }
   }
 
-  "Checking: {plan_command(plan)}\n{finding}"
-}
+  heading = "Checking: {plan_command(plan)}"
+  verdict = judge(chart.level.width, chart.reports, chart.harbor, plan)
+  if verdict is :sure_win { return [heading, sure_to_win] }
+  if verdict is :no_win { return [heading, cannot_win] }
 
-fn advise(chart: Chart, gamble: Plan) -> Text {
-  proved require any sea: Sea { fits(sea, chart.level.width, chart.reports) }
-
-  doubt = first_doubt(chart.level.width, chart.reports, gamble)
-  var advice = "The first doubt is at {patch_name(doubt)}."
+  doubt = first_doubt(chart.level.width, chart.reports, plan)
+  var lines: List<Text> = [
+    heading,
+    "This plan is a gamble. The first doubt is at {patch_name(doubt)}.",
+  ]
   if chart.corks_left() > 0
       and nearest_unsettled(chart.level.width, chart.reports, doubt) is some(patch) {
-    advice.add("\nTry a cork on {patch_name(patch)}.")
+    lines.push(suggestion(patch))
   }
 
-  advice
+  lines
 }
+
+fn suggestion(patch: Patch) -> Text { "Try a cork on {patch_name(patch)}." }
 
 // Skips the strokes that the duck is sure to use, and then follows the forced currents. The plan
 // has to be a gamble.

@@ -1,4 +1,5 @@
 // A game in progress. Only this module sees the hidden sea, until the duck is launched.
+import ./advice { cannot_win, check_lines, sure_to_win }
 import ./chart { Chart }
 import ./foretelling { foretells, foretold_fate, is_foretold }
 import ./geometry { Direction, Patch }
@@ -196,5 +197,15 @@ pub proof fn certain_plan_comes_true(planned: Game, launched: Game, plan: Plan) 
       and guesses.is_empty()
       and launched.launch() returns outcome {
     has_one_voyage(planned.puzzle.sea, plan, rehearsed, outcome.voyage)
+  }
+}
+
+// A plan that's called sure to win does win, and one that's said to have no chance doesn't,
+// whatever else the player does before launching it.
+pub proof fn verdict_comes_true(checked: Game, launched: Game, plan: Plan) {
+  require identical(launched.puzzle, checked.puzzle)
+  require checked.chart.plan == plan, launched.chart.plan == plan
+  claim if check_lines(checked.chart, plan) returns lines and launched.launch() returns outcome {
+    lines[1] != if outcome.is_won() { cannot_win } else { sure_to_win }
   }
 }

@@ -115,6 +115,12 @@ pub spec fn marked(region: Grid<Bool>, patch: Patch) -> Grid<Bool> {
   larger
 }
 
+pub spec fn unmarked(region: Grid<Bool>, patch: Patch) -> Grid<Bool> {
+  var smaller = region
+  smaller.set(patch, false)
+  smaller
+}
+
 // A grid holds nothing but its patches' values.
 pub proof fn grids_are_identical<T: Plain + Equal>(first: Grid<T>, second: Grid<T>) {
   require every patch: Patch { identical(first.at(patch), second.at(patch)) }

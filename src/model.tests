@@ -1,7 +1,7 @@
 // A plain model of the game, written from the rules alone. It plays beside the real one, and reads
 // only what's printed. It shares no code with it but the searches of the seas that fit, which have
 // their own claims and tests.
-import ./advice { check_plan }
+import ./advice { check_lines }
 import ./chart { Chart }
 import ./foretelling { foretold_fate }
 import ./game { Game }
@@ -155,7 +155,7 @@ fn Model.release(edit self, patch: Patch) -> Expected {
 fn Model.check(self) -> Expected {
   plan = @plan else return :refusal("needs a plan first")
   bare = Chart { level: @level, harbor: @harbor, corks: @reports.keys(), reports: @report_grid() }
-  text = check_plan(bare, plan)
+  text = check_lines(bare, plan).join("\n")
   is_won = @float(plan).0 is :lands(beach, _) and beach == @harbor
   expect text.starts_with("Checking: {@course() else ""}\nThis plan ")
   expect not text.contains(if is_won { "can't win" } else { "sure to win" })

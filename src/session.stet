@@ -1,5 +1,5 @@
 // Turns each line that the player types into a move, and words the answer.
-import ./advice { check_plan }
+import ./advice { check_lines }
 import ./chart { Chart }
 import ./command { Command, Mark, Mistake, parse }
 import ./drawing { draw_chart }
@@ -149,6 +149,12 @@ pub fn respond(edit game: Game, line: Str) -> Reply? {
     result is some(reply) and ends_with(reply.text, "\nYour plan is still: " + plan_command(plan))
   }
 
+  // It's the plan that stands that's checked, and by the chart alone.
+  claim if parse(line, game.chart.level.width) returns some(:check)
+      and game.chart.plan is some(plan) {
+    result?.text == check_lines(game.chart, plan).join("\n")
+  }
+
   // The launch replays a voyage on that very plan.
   claim if parse(line, game.chart.level.width) returns some(:launch)
       and (old game.chart).plan is some(plan) {
@@ -221,7 +227,7 @@ fn perform(edit game: Game, command: Command) -> Reply {
     }
     :check => {
       plan = game.chart.plan else fail Refusal.no_plan
-      Reply { text: check_plan(game.chart, plan) }
+      Reply { text: check_lines(game.chart, plan).join("\n") }
     }
     :launch => Reply { text: replay(game.launch()), is_last: true }
     :chart => Reply { text: overview(game.chart) }

@@ -1,24 +1,40 @@
 // Judges a plan by every sea that fits the reports. It's never given the real sea.
-import ./courses { Course, courses, stroke_patches }
-import ./geometry { Beach, Width, all_patches }
-import ./halts { Halts, Stops }
-import ./hints { Fates, gives_reports }
+import ./courses { Course, beach_of, courses, stroke_patches }
+import ./geometry { Beach, Patch, Width, all_patches }
+import ./halts { Halts, Stops, has_halts }
+import ./hints { Fates, fits, gives_reports }
 import ./sea { Sea }
 import ./sketch { sea_with_halts }
-import ./voyage { Plan, sail }
+import ./voyage { Plan, Voyage, is_true_voyage, sail }
 
 pub type Verdict = sure_win | no_win | gamble
 
+// The plan wins in some sea that fits, or loses in one.
+pub spec fn may_end(width: Width, reports: Fates, harbor: Beach, plan: Plan, is_won: Bool) -> Bool {
+  any sea: Sea, voyage: Voyage {
+    fits(sea, width, reports)
+      and is_true_voyage(sea, plan, voyage)
+      and (voyage.ending == :ashore(harbor)) == is_won
+  }
+}
+
 pub fn judge(width: Width, reports: Fates, harbor: Beach, plan: Plan) -> Verdict {
+  proved require plan.start.is_within(width)
+  claim (result is :no_win) == not may_end(width, reports, harbor, plan, true)
+  claim if result is not :no_win {
+    (result is :sure_win) == not may_end(width, reports, harbor, plan, false)
+  }
+
   all = courses(width, plan)
   var trials = Trials { width, reports, stops: stroke_patches(plan) }
   winning = trials.sea_with_any(all.filter(course => course.beach == harbor)) else return :no_win
+  if not gives_reports(winning, width, reports) or sail(winning, plan).ending != :ashore(harbor) {
+    panic("the sea that was found fits, and the plan wins there")
+  }
+
   losing = trials.sea_with_any(all.filter(course => course.beach != harbor)) else return :sure_win
-  if not gives_reports(winning, width, reports)
-      or not gives_reports(losing, width, reports)
-      or sail(winning, plan).ending != :ashore(harbor)
-      or sail(losing, plan).ending == :ashore(harbor) {
-    panic("both seas fit, and each voyage ends as its course does")
+  if not gives_reports(losing, width, reports) or sail(losing, plan).ending == :ashore(harbor) {
+    panic("the sea that was found fits, and the plan loses there")
   }
 
   :gamble
@@ -32,10 +48,29 @@ type Trials {
   found: Map<Halts, Sea> = Map(),
   ruled_out: List<Halts> = [],
 }
+  claim every method {
+    @width == old @width and identical(@reports, old @reports) and identical(@stops, old @stops)
+  }
+  claim every halts in @ruled_out { is_impossible(@width, @reports, @stops, halts) }
+
+spec fn is_impossible(width: Width, reports: Fates, stops: Stops, halts: Halts) -> Bool {
+  every sea: Sea {
+    not (fits(sea, width, reports) and has_halts(sea, stops, halts))
+  }
+}
 
 // Courses with few drifts are the quickest to try, and the likeliest to be possible.
 fn Trials.sea_with_any(edit self, wanted: [Course]) -> Sea? {
-  for course in wanted.sorted_by(each => each.halts.count(halt => halt is not none)) {
+  claim if result is none {
+    every course in wanted { is_impossible(@width, @reports, @stops, course.halts) }
+  }
+
+  sorted = wanted.sorted_by(course => course.halts.count(halt => halt is not none))
+  for tried, course in sorted {
+    invariant every earlier in sorted[..tried] {
+      is_impossible(@width, @reports, @stops, earlier.halts)
+    }
+
     if @sea_with(course.halts) is some(sea) { return sea }
   }
 
@@ -45,6 +80,8 @@ fn Trials.sea_with_any(edit self, wanted: [Course]) -> Sea? {
 // Hundreds of courses may fail for the sake of the same one or two drifts. Trying the parts of a
 // course first finds those, and then they rule out the rest.
 fn Trials.sea_with(edit self, halts: Halts) -> Sea? {
+  claim if result is none { is_impossible(@width, @reports, @stops, halts) }
+
   if @found.get(halts) is some(known) { return known }
   if @ruled_out.any(part => includes(halts, part)) { return none }
   for patch in all_patches {
@@ -57,5 +94,9 @@ fn Trials.sea_with(edit self, halts: Halts) -> Sea? {
 }
 
 fn includes(whole: Halts, part: Halts) -> Bool {
+  claim if result {
+    every patch: Patch { part.at(patch) is none or part.at(patch) == whole.at(patch) }
+  }
+
   all_patches.all(patch => part.at(patch) is none or part.at(patch) == whole.at(patch))
 }
