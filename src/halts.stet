@@ -13,12 +13,7 @@ pub fn stops_at(places: [Patch]) -> Stops {
   claim every patch: Patch { result.at(patch) == places.has(patch) }
 
   var stops = Grid.filled(false)
-  for done, place in places {
-    invariant every patch: Patch { stops.at(patch) == places[..done].has(patch) }
-
-    stops.set(place, true)
-  }
-
+  for place in places { stops.set(place, true) }
   stops
 }
 

@@ -45,11 +45,7 @@ fn with_last_days(reports: Fates) -> Fates {
 
   var fates = copy reports
   for patch in all_patches {
-    invariant every sea: Sea {
-      if fits(sea, sea.width, reports) { fits(sea, sea.width, fates) }
-    }
-
-    :lands(beach, days) = (reports.at(patch) else continue) else continue
+    some(:lands(beach, days)) = reports.at(patch) else continue
     prove every sea: Sea {
       if fits(sea, sea.width, reports) { lands(sea, beach.patch, beach, 1) }
     } by {
@@ -235,12 +231,7 @@ fn Sketch.draw_toward(self, pen: Pen, arrow: Direction) -> Sea? {
   :enters(tip) = step else return more.finish()
   more.halts.set(tip, pen.halt)
   if more.arrows.at(tip) is not none { return more.finish() }
-  onward = Pen { tip, halt: pen.halt, passed: @passed_after(pen) }
-  prove every sea: Sea {
-    if @leads(sea, pen) and @is_good_arrow(sea, pen, arrow) { more.leads(sea, onward) }
-  }
-
-  more.draw(onward)
+  more.draw(Pen { tip, halt: pen.halt, passed: @passed_after(pen) })
 }
 
 type Step = blocked | arrives | enters(Patch)
@@ -270,10 +261,6 @@ fn Sketch.passed_after(self, pen: Pen) -> Grid<Bool> {
   if @has_days(pen.tip) or pen.halt is :circles { return passed }
   if not @stops.at(pen.tip) { passed.set(pen.tip, true) }
   for side in Direction.all {
-    invariant every patch: Patch {
-      if passed.at(patch) { @may_be_passed(pen, patch) }
-    }
-
     if pen.tip.neighbor(side, @search.width) is some(next) { passed.set(next, true) }
   }
 
@@ -303,10 +290,6 @@ fn Sketch.destinations(self) -> Halts? {
 
   var ends = Grid.filled<Halt?>(none)
   for patch in all_patches {
-    invariant every sea: Sea {
-      if @allows(sea) { has_ends(sea, ends) }
-    }
-
     fate = @fates.at(patch) else continue
     prove every sea: Sea {
       if @allows(sea) { end_of(sea, patch) == destination(fate) }
@@ -324,10 +307,6 @@ fn Sketch.destinations(self) -> Halts? {
 
     var is_settled = true
     for patch in all_patches {
-      invariant every sea: Sea {
-        if @allows(sea) { has_ends(sea, ends) }
-      }
-
       halt = @halts.at(patch) else continue
       prove every sea: Sea {
         if @allows(sea) {
@@ -383,7 +362,6 @@ fn Sketch.can_arrive(self, pen: Pen, ends: Halts) -> Bool {
   var seen = Grid.filled(false), waiting: List<Patch> = [pen.tip]
   seen.set(pen.tip, true)
   while waiting.pop() is some(patch) {
-    invariant seen.at(pen.tip)
     invariant every other: Patch, side: Direction {
       if seen.at(other) and not waiting.has(other) {
         stays_in(@open_step(pen, ends, other, side), seen)
@@ -391,7 +369,6 @@ fn Sketch.can_arrive(self, pen: Pen, ends: Halts) -> Bool {
     }
 
     for tried, side in Direction.all {
-      invariant seen.at(pen.tip)
       invariant every other: Patch, way: Direction {
         if seen.at(other) and not waiting.has(other) and (other != patch or Int(way) < tried) {
           stays_in(@open_step(pen, ends, other, way), seen)

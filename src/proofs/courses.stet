@@ -104,8 +104,6 @@ proof fn drifts_round(sea: Sea, plan: Plan, voyage: Voyage, first: Int, day: Int
   claim precedes(sea, plan, unspent, voyage.legs[day].from, voyage.legs[first].from)
   decreases voyage.legs.size - day
 
-  prove not voyage.legs[day].is_paddled
-
   drifts_a_day(sea, plan, voyage.legs[day].from, unspent)
   if day + 1 < voyage.legs.size { drifts_round(sea, plan, voyage, first, day + 1, unspent) }
 }
@@ -117,7 +115,6 @@ proof fn ends_at_landfall(sea: Sea, plan: Plan, voyage: Voyage, day: Int, unspen
   decreases voyage.legs.size - day
 
   spec leg = voyage.legs[day]
-  prove leg.is_paddled == unspent.at(leg.from)
   if voyage.ending is :circles(first) and first == day {
     drifts_round(sea, plan, voyage, first, day, unspent)
   } else if leg.is_paddled {

@@ -54,9 +54,6 @@ proof fn follow_finds(
   claim follow(sea, stops, from, crossed).days == days
   decreases days
 
-  spec now = Days { count: days }
-  prove halts_after(sea, stops, from, halt, now.count)
-  prove not crossed.at(from)
   if days > 1 and sea.downstream(from) is some(next) {
     prove every fewer: Days {
       if fewer.count < days { not halts_after(sea, stops, from, halt, fewer.count) }
@@ -96,12 +93,8 @@ pub proof fn drifts_on(sea: Sea, stops: Stops, from: Patch) {
         or days_to_halt(sea, stops, next) < days_to_halt(sea, stops, from))
   }
 
-  if halt_beside(sea.width, stops, from, sea.currents.at(from)) is some(halt) {
-    halt_is_found(sea, stops, from, halt, 1)
-  } else if sea.downstream(from) is some(next) {
+  if sea.downstream(from) is some(next) {
     halt_is_true(sea, stops, from)
-    halt_is_true(sea, stops, next)
-    halt_is_found(sea, stops, next, halt_of(sea, stops, from), days_to_halt(sea, stops, from) - 1)
     halt_is_found(sea, stops, from, halt_of(sea, stops, next), days_to_halt(sea, stops, next) + 1)
   }
 }

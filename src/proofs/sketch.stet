@@ -167,19 +167,6 @@ proof fn best_arrow_is_good(sketch: Sketch, sea: Sea, pen: Pen) {
   } else {
     bears_a_shortcut(sketch, sea, pen, best)
   }
-
-  prove sketch.bears(sea, pen.tip, best)
-  prove sketch.step(pen, pen.tip, best) is not :blocked
-  if sketch.step(pen, pen.tip, best) is :enters(next) {
-    prove days_toward(sea, sketch.stops, pen, best) == days_to_halt(sea, sketch.stops, next)
-    prove every side: Direction {
-      if not sketch.has_days(pen.tip)
-          and pen.halt is not :circles
-          and pen.tip.neighbor(side, sea.width) is some(patch) {
-        days_toward(sea, sketch.stops, pen, side) == days_from(sea, sketch.stops, pen.halt, patch)
-      }
-    }
-  }
 }
 
 spec fn Sketch.is_on_route(self, sea: Sea, pen: Pen, patch: Patch) -> Bool {
@@ -201,10 +188,7 @@ proof fn current_is_open(sketch: Sketch, sea: Sea, pen: Pen, ends: Halts, from: 
 
   drifts_on(sea, sketch.stops, from)
   bears_its_current(sketch, sea, from)
-  if sea.downstream(from) is some(next) {
-    ends_as_its_halt(sea, sketch.stops, pen.tip)
-    ends_as_its_halt(sea, sketch.stops, next)
-  }
+  if sea.downstream(from) is some(next) { ends_as_its_halt(sea, sketch.stops, pen.tip) }
 }
 
 spec fn Sketch.has_room(self, sea: Sea, pen: Pen, ends: Halts) -> Bool {
