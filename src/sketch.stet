@@ -6,7 +6,7 @@
 import ./geometry { Beach, Direction, Grid, Patch, Width, all_patches }
 import ./halts {
   Halt, Halts, Stops, all_halts, circles_to_the_end, days_to_halt, destination, drifts_on, end_of,
-  ends_as_fated, ends_as_its_halt, halt_beside, halt_of, halts_within, has_halts,
+  ends_as_fated, ends_as_its_halt, halt_beside, halt_of, halts_within, has_halts, no_stops,
 }
 import ./hints { Consequence, Fates, Search, can_wait, consequence_holds, fits, has_one_fate }
 import ./sea { Fate, Sea, has_fate, lands }
@@ -236,7 +236,7 @@ fn Sketch.draw_toward(self, pen: Pen, arrow: Direction) -> Sea? {
 
 type Step = blocked | arrives | enters(Patch)
 
-fn Sketch.step(self, pen: Pen, from: Patch, side: Direction) -> Step {
+inline fn Sketch.step(self, pen: Pen, from: Patch, side: Direction) -> Step {
   if @consequence(from, side) is :impossible { return :blocked }
   next = from.neighbor(side, @search.width) else {
     return if pen.halt == :ashore(Beach { patch: from, side }) { :arrives } else { :blocked }
@@ -275,9 +275,30 @@ fn Sketch.is_hopeless(self, drawing: Pen?) -> Bool {
   }
 
   ends = @destinations() else return true
+  if all_patches.any(patch => is_cornered(@search.width, ends, patch)) { return true }
   if drawing is some(pen) and @is_walled_off(pen, ends) { return true }
   all_patches.any(patch => {
     patch != drawing?.tip and @unfinished_route(patch) is some(pen) and @is_walled_off(pen, ends)
+  })
+}
+
+// A cork can't circle if all of its neighbors go ashore.
+fn is_cornered(width: Width, ends: Halts, patch: Patch) -> Bool {
+  claim if result {
+    every sea: Sea { not (sea.width == width and has_ends(sea, ends)) }
+  }
+
+  prove every sea: Sea {
+    if end_of(sea, patch) is :circles {
+      sea.downstream(patch) is some(next) and end_of(sea, next) is :circles
+    }
+  } by {
+    drifts_on(sea, no_stops, patch)
+  }
+
+  ends.at(patch) == :circles and Direction.all.all(side => {
+    next = patch.neighbor(side, width) else return true
+    ends.at(next) is some(:ashore(_))
   })
 }
 
@@ -394,7 +415,7 @@ fn Sketch.can_arrive(self, pen: Pen, ends: Halts) -> Bool {
 }
 
 // A route can't enter a patch that has another destination.
-fn Sketch.open_step(self, pen: Pen, ends: Halts, from: Patch, side: Direction) -> Step {
+inline fn Sketch.open_step(self, pen: Pen, ends: Halts, from: Patch, side: Direction) -> Step {
   step = @step(pen, from, side)
   if step is :enters(next)
       and ends.at(pen.tip) is some(own)
