@@ -1,6 +1,6 @@
 // Judges a plan by every sea that fits the reports. It's never given the real sea.
 import ./courses { Course, beach_of, courses, stroke_patches }
-import ./geometry { Beach, Patch, Width, all_patches }
+import ./geometry { Beach, Grid, Patch, Width, all_patches }
 import ./halts { Halts, Stops, has_halts }
 import ./hints { Fates, fits, gives_reports }
 import ./sea { Sea }
@@ -65,7 +65,7 @@ fn Trials.sea_with_any(edit self, wanted: [Course]) -> Sea? {
     every course in wanted { is_impossible(@width, @reports, @stops, course.halts) }
   }
 
-  sorted = wanted.sorted_by(course => course.halts.count(halt => halt is not none))
+  sorted = wanted.sorted_by(course => size_of(course.halts))
   for tried, course in sorted {
     invariant every earlier in sorted[..tried] {
       is_impossible(@width, @reports, @stops, earlier.halts)
@@ -82,21 +82,42 @@ fn Trials.sea_with_any(edit self, wanted: [Course]) -> Sea? {
 fn Trials.sea_with(edit self, halts: Halts) -> Sea? {
   claim if result is none { is_impossible(@width, @reports, @stops, halts) }
 
-  if @found.get(halts) is some(known) { return known }
   if @ruled_out.any(part => includes(halts, part)) { return none }
-  for patch in all_patches {
-    if halts.at(patch) is not none and @sea_with(halts.updated(patch, none)) is none { return none }
+  for part in parts_of(halts) {
+    if @found.has(part) { continue }
+    sea = sea_with_halts(@width, @reports, @stops, part) else {
+      @ruled_out.push(part)
+      return none
+    }
+
+    @found[part] = sea
   }
 
-  sea = sea_with_halts(@width, @reports, @stops, halts)
-  if sea is some(new) { @found[halts] = new } else { @ruled_out.push(halts) }
-  sea
+  @found.get(halts) else panic("the whole is one of its parts")
+}
+
+// Lists each way to keep some or all of the halts, with the smallest first.
+fn parts_of(whole: Halts) -> List<Halts> {
+  claim every part in result { is_part_of(whole, part) }
+
+  var parts: List<Halts> = [Grid.filled(none)]
+  for patch in all_patches {
+    invariant every part in parts { is_part_of(whole, part) }
+
+    if whole.at(patch) is some(halt) { parts += parts.map(part => part.updated(patch, halt)) }
+  }
+
+  parts.sorted_by(size_of)
+}
+
+fn size_of(halts: Halts) -> Int { halts.count(halt => halt is not none) }
+
+spec fn is_part_of(whole: Halts, part: Halts) -> Bool {
+  every patch: Patch { part.at(patch) is none or part.at(patch) == whole.at(patch) }
 }
 
 fn includes(whole: Halts, part: Halts) -> Bool {
-  claim if result {
-    every patch: Patch { part.at(patch) is none or part.at(patch) == whole.at(patch) }
-  }
+  claim result == is_part_of(whole, part)
 
   all_patches.all(patch => part.at(patch) is none or part.at(patch) == whole.at(patch))
 }
