@@ -36,6 +36,7 @@ quick_check 805770 'A5 B6' 'A1 E3 s D6 e D1 e' "can't win"
 quick_check 431560 'F5 B1 B6 F1' 'A1 B2 e E1 w F3 s' "can't win"
 quick_check 683571 'C1 D1 C3 E1 D3' 'A3 D5 w A1 s C1 w' "can't win"
 quick_check 536279 'A4' 'A4 F5 s E1 w A1 s' "can't win"
+quick_check 69897 'A1 C2 A4 A6 F2 B4 B1 B3' 'A5 F6 w D6 w E4 w' "can't win"
 quick_check 158945 'C4 B6 C5 D6 F2 C3 C6' 'A6 A3 e A5 e D1 s' 'The first doubt is at A6.'
 
 # A folder is input that can't be read.
