@@ -23,10 +23,11 @@ for seed in 0 1 2 3 4 5 6 7 8 18446744073709551615; do
   expect_text 'You win.'
 done
 
-# These are among the slowest checks that were found for earlier searches.
+# A check gets two seconds of the processor. The last of these is the slowest that was found, and
+# the others were slow for earlier searches.
 quick_check() {
   { printf 'cork %s\n' $2; printf 'plan %s\ncheck\n' "$3"; } > in
-  timeout 2 "$PROGRAM" --level ocean --seed $1 < in > out || { echo "sea $1 failed"; exit 1; }
+  (ulimit -t 2; "$PROGRAM" --level ocean --seed $1 < in > out) || { echo "sea $1 failed"; exit 1; }
   expect_text "$4"
 }
 
@@ -38,6 +39,7 @@ quick_check 683571 'C1 D1 C3 E1 D3' 'A3 D5 w A1 s C1 w' "can't win"
 quick_check 536279 'A4' 'A4 F5 s E1 w A1 s' "can't win"
 quick_check 69897 'A1 C2 A4 A6 F2 B4 B1 B3' 'A5 F6 w D6 w E4 w' "can't win"
 quick_check 158945 'C4 B6 C5 D6 F2 C3 C6' 'A6 A3 e A5 e D1 s' 'The first doubt is at A6.'
+quick_check 892658 'A5 E6 C5' 'A6 E5 w D3 w E2 w' "can't win"
 
 # A folder is input that can't be read.
 code=0
