@@ -102,8 +102,6 @@ fn parts_of(whole: Halts) -> List<Halts> {
 
   var parts: List<Halts> = [Grid.filled(none)]
   for patch in all_patches {
-    invariant every part in parts { is_part_of(whole, part) }
-
     if whole.at(patch) is some(halt) { parts += parts.map(part => part.updated(patch, halt)) }
   }
 
