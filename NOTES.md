@@ -2,7 +2,12 @@
 
 ## Open questions about the spec
 
-None.
+**Should `undo` take back a cork?** The ticket for `undo` makes a released cork a move, and has the
+game go on as if a move that's taken back had never been made. That would return the cork after I've
+read its report, so `cork`, `undo`, `cork`, `undo` would survey the whole sea, against rule 4. Keeping
+the cork spent would break rule 15. So for now, `undo` is refused when my latest move is a cork, and
+the moves before that cork are out of reach too. Two other choices are the owner's to make: to give
+up rule 4, or to have `undo` pass over corks and take back the latest of my other moves.
 
 ## Rules that must always hold
 
@@ -25,9 +30,12 @@ None.
 13. I never spend a cork, or am advised to, on a report that's already settled. A foretold report is
     the true one.
 14. Neither `check` nor a foretold cork tells me anything that doesn't follow from my reports.
+15. Once I'm told that a move was taken back, the game goes on as if I had never made it.
+16. A line that changes nothing makes no difference to what `undo` takes back.
 
 A sea *fits* if it gives all of my reports. A patch is *foretold* if a cork from it would give the
-same report in every sea that fits.
+same report in every sea that fits. A *move* is a line, other than `undo`, that changes the chart or
+the line below it, or a pencil mark that ink covers.
 
 ## Other rules
 
@@ -53,7 +61,11 @@ same report in every sea that fits.
 - The seed is shown before the launch, so that a sea can be shared. A player who looks it up in a
   second run spoils only their own game.
 - Ink appears only when a hint is asked for. It covers a pencil mark on the same patch, and the
-  player is told once if the two disagree.
+  player is told once if the two disagree, and again if that hint is taken back and asked for anew.
+- When the latest move is a cork, `undo` is refused with "A cork can't be taken back, and neither can
+  the moves before it." A repeated, foretold or refused cork isn't a move, so it doesn't stop `undo`.
+- A plan with the same strokes in another order is a move, since it's spelled differently below the
+  chart. So is a new pencil mark under ink.
 - A loss shows one winning plan. Quitting, or the end of input, reveals nothing.
 - Commas and any of Unicode's spaces part a line's words, and invisible characters (Unicode's
   default ignorable ones) are skipped. A line with no words gets no answer.
