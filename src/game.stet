@@ -1,6 +1,6 @@
 // A game in progress. Only this module sees the hidden sea, until the duck is launched.
 import ./advice { cannot_win, check_lines, sure_to_win }
-import ./chart { Chart }
+import ./chart { Chart, Markings }
 import ./foretelling { foretells, foretold_fate, is_foretold }
 import ./geometry { Direction, Patch }
 import ./hints { certain_arrows, fits, is_forced }
@@ -9,7 +9,16 @@ import ./rehearsal { all_certain, forecast, rehearsal_lines }
 import ./sea { Fate, has_fate }
 import ./voyage { Plan, Voyage, has_one_voyage, is_true_voyage, sail }
 
-pub type Game { puzzle: Puzzle, pub readonly chart: Chart }
+// The commands whose moves can be taken back.
+pub type MoveKind = pencil | erase | hint | plan
+
+pub data PastMove { kind: MoveKind, before: Markings }
+
+pub type Game {
+  puzzle: Puzzle,
+  pub readonly chart: Chart,
+  pub readonly past: List<PastMove> = [],  // the moves since the last cork, oldest first
+}
   // Nothing that the player does changes the sea.
   claim every method { identical(@puzzle, old @puzzle) }
   claim @chart.level == @puzzle.level and @chart.harbor == @puzzle.harbor
@@ -43,6 +52,8 @@ pub type Refusal =
   | too_many_strokes
   | two_strokes_at(Patch)
   | no_plan
+  | nothing_to_undo
+  | cork_is_final
 
 pub data Outcome { puzzle: Puzzle, voyage: Voyage }
 
@@ -105,6 +116,9 @@ pub fn Game.release_cork(edit self, patch: Patch) -> Fate {
   fate = @puzzle.sea.drift(patch)
   @chart.reports.set(patch, fate)
   @chart.corks.push(patch)
+
+  // A report can't be unread, so going back past here would be a way to get more corks.
+  @past.clear()
   fate
 }
 
@@ -168,6 +182,20 @@ fn plan_refusal(level: Level, plan: Plan) -> Refusal? {
   }
 
   none
+}
+
+// Lets `undo` go back to the markings from before a command, unless it changed nothing.
+pub fn Game.remember(edit self, kind: MoveKind, take before: Markings) {
+  if before != @chart.markings() { @past.push(PastMove { kind, before }) }
+}
+
+pub fn Game.undo(edit self) -> MoveKind {
+  latest = @past.pop() else {
+    fail if @chart.corks.is_empty() { Refusal.nothing_to_undo } else { Refusal.cork_is_final }
+  }
+
+  @chart.restore(latest.before)
+  latest.kind
 }
 
 pub fn Game.launch(self) -> Outcome {

@@ -54,3 +54,30 @@ test "pencil marks change no report, hint or voyage" (marks: [Direction?; 16]) {
   game.set_plan(small_puzzle().solution)
   expect game.launch().is_won()
 }
+
+test "undo takes back each change in turn, and passes over a command that made none" {
+  var game = Game(small_puzzle())
+  blank = game.chart.markings()
+  game.pencil(at("A1"), :east)
+  game.remember(:pencil, blank)
+  penciled = game.chart.markings()
+  game.hint()
+  game.remember(:hint, penciled)
+  game.set_plan(small_puzzle().solution)
+  game.remember(:plan, penciled)
+
+  expect game.undo() == :plan and game.chart.markings() == penciled
+  expect game.undo() == :pencil and game.chart.markings() == blank
+  expect game.undo() fails :nothing_to_undo
+}
+
+test "undo never gives back a cork, even by way of an earlier move" {
+  var game = Game(small_puzzle())
+  blank = game.chart.markings()
+  game.pencil(at("A1"), :east)
+  game.remember(:pencil, blank)
+  _ = game.release_cork(at("A3"))
+
+  for _ in 0..2 { expect game.undo() fails :cork_is_final }
+  expect game.chart.corks_left() == 5 and game.chart.pencil.at(at("A1")) == :east
+}

@@ -346,6 +346,8 @@ fn describe_refusal(chart: Chart, reason: Refusal) -> Text {
     :too_many_strokes => "The duck has only {strokes(chart)}."
     :two_strokes_at(patch) => "Give {patch_name(patch)} only one stroke."
     :no_plan => "The duck needs a plan first, as in: plan A3 B3 e"
+    :nothing_to_undo => "There's nothing to undo."
+    :cork_is_final => "A cork can't be taken back, and neither can the moves before it."
   }
 }
 
