@@ -14,6 +14,7 @@ pub type Command =
   | plan(Plan)
   | check
   | launch
+  | undo
   | chart
   | help
   | quit
@@ -44,6 +45,8 @@ pub fn parse(line: Str, width: Width) -> Command? {
     ["check" | "launch", ..] => fail Mistake {
       message: "Set your course with plan, and then type {words[0]} by itself.",
     }
+    ["undo"] => :undo
+    ["undo", ..] => fail Mistake { message: "Type undo by itself." }
     ["hint"] => :hint
     ["chart"] => :chart
     ["help" | "?"] => :help

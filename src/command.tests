@@ -45,6 +45,7 @@ test "a command with missing or extra words is refused" {
     "plan A1 B1",
     "check A1",
     "launch A1",
+    "undo 2",
     "hint A1",
     "swim",
   )

@@ -26,6 +26,7 @@ const commands = """
   plan A3 B3 e    launch from A3 and paddle east at B3, but only on paper
   check           ask whether your reports make the plan sure to win
   launch          commit your only duck to the plan
+  undo            take back your last move
   chart, help, quit
   """
 
@@ -61,19 +62,22 @@ fn strokes(chart: Chart) -> Text {
 }
 
 // The rules don't allow the command just now.
-spec fn is_refused(chart: Chart, command: Command) -> Bool {
+spec fn is_refused(game: Game, command: Command) -> Bool {
+  chart = game.chart
   match command {
     :cork(patch) =>
       is_foretold(chart.level.width, chart.reports, patch) or chart.corks.size == chart.level.corks
     :plan(plan) => not chart.level.allows(plan)
     :check | :launch => chart.plan is none
+    :undo => game.past.is_empty()
     :pencil(_) | :erase(_) | :hint | :chart | :help | :quit => false
   }
 }
 
 // The command changed no part of the chart but its own, and nothing at all if it was refused.
-spec fn keeps_to_its_part(before: Chart, command: Command, after: Chart) -> Bool {
-  if is_refused(before, command) { return identical(after, before) }
+spec fn keeps_to_its_part(game: Game, command: Command, after: Chart) -> Bool {
+  before = game.chart
+  if is_refused(game, command) { return identical(after, before) }
   match command {
     :cork(patch) => after.corks == before.corks + [patch]
       and identical(after, Chart { ..before, corks: after.corks, reports: after.reports })
@@ -88,6 +92,8 @@ spec fn keeps_to_its_part(before: Chart, command: Command, after: Chart) -> Bool
       }
     :hint => identical(after, Chart { ..before, ink: after.ink })
     :plan(plan) => identical(after, Chart { ..before, plan })
+    :undo =>
+      identical(after, Chart { ..before, ink: after.ink, pencil: after.pencil, plan: after.plan })
     :check | :launch | :chart | :help | :quit => identical(after, before)
   }
 }
@@ -96,7 +102,7 @@ pub fn respond(edit game: Game, line: Str) -> Reply? {
   // No line changes the sea, and one that's refused or isn't a command costs nothing.
   claim identical(game.hidden(), (old game).hidden())
   claim if parse(line, game.chart.level.width) returns some(command) {
-    keeps_to_its_part(old game.chart, command, game.chart)
+    keeps_to_its_part(old game, command, game.chart)
   } else {
     identical(game.chart, old game.chart)
   }
@@ -117,7 +123,7 @@ pub fn respond(edit game: Game, line: Str) -> Reply? {
 
   // A cork's true fate is told when it's released, and again if the player asks for it again.
   claim if parse(line, game.chart.level.width) returns some(:cork(patch))
-      and ((old game.chart).corks.has(patch) or not is_refused(old game.chart, :cork(patch))) {
+      and ((old game.chart).corks.has(patch) or not is_refused(old game, :cork(patch))) {
     game.chart.reports.at(patch) is some(fate)
       and has_fate(game.hidden().sea, patch, fate)
       and result is some(reply)
@@ -138,7 +144,7 @@ pub fn respond(edit game: Game, line: Str) -> Reply? {
   // it repeats or foretells a cork's report.
   spec is_turned_down = if parse(line, (old game).chart.level.width) returns parsed {
     parsed is some(command)
-      and is_refused(old game.chart, command)
+      and is_refused(old game, command)
       and not (command is :cork(patch)
         and is_foretold((old game).chart.level.width, (old game.chart).reports, patch))
   } else {
@@ -175,8 +181,8 @@ pub fn respond(edit game: Game, line: Str) -> Reply? {
 
 fn perform(edit game: Game, command: Command) -> Reply {
   claim identical(game.hidden(), (old game).hidden())
-  claim fails == is_refused(old game.chart, command)
-  claim keeps_to_its_part(old game.chart, command, game.chart)
+  claim fails == is_refused(old game, command)
+  claim keeps_to_its_part(old game, command, game.chart)
 
   // What's told of a cork, or repeated in its refusal, is the report on the chart.
   claim if succeeds and command is :cork(patch) {
@@ -202,6 +208,7 @@ fn perform(edit game: Game, command: Command) -> Reply {
     result.text.starts_with(rehearse(game.chart, plan))
   }
 
+  markings = game.chart.markings()
   match command {
     :cork(patch) => {
       fate = game.release_cork(patch)
@@ -209,20 +216,24 @@ fn perform(edit game: Game, command: Command) -> Reply {
     }
     :pencil(marks) => {
       pencil_in(edit game, marks)
+      game.remember(:pencil, markings)
       Reply { text: overview(game.chart) + corrections(game.chart, marks.map(mark => mark.patch)) }
     }
     :erase(places) => {
       erase(edit game, places)
+      game.remember(:erase, markings)
       Reply { text: overview(game.chart) }
     }
     :hint => {
       before = inked(game.chart)
       game.hint()
+      game.remember(:hint, markings)
       news = inked(game.chart).filter(patch => not before.has(patch))
       Reply { text: "{overview(game.chart)}\n{describe_hint(news)}{corrections(game.chart, news)}" }
     }
     :plan(plan) => {
       game.set_plan(plan)
+      game.remember(:plan, markings)
       Reply { text: "{rehearse(game.chart, plan)}\nType launch to commit to this plan." }
     }
     :check => {
@@ -230,6 +241,10 @@ fn perform(edit game: Game, command: Command) -> Reply {
       Reply { text: check_lines(game.chart, plan).join("\n") }
     }
     :launch => Reply { text: replay(game.launch()), is_last: true }
+    :undo => {
+      kind = game.undo()
+      Reply { text: "{overview(game.chart)}\nTook back your last move: {kind}." }
+    }
     :chart => Reply { text: overview(game.chart) }
     :help => Reply { text: help(game.chart) }
     :quit => Reply { text: "The duck stays in the bath, and dreams on.", is_last: true }
