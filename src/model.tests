@@ -22,6 +22,14 @@ const days_to_watch = 5 * 36
 
 data Day { from: Patch, is_paddled: Bool, line: Text }
 
+// All that's on the chart or in the line below it, with any pencil marks that ink covers.
+data Page {
+  reports: Map<Patch, Fate>,
+  ink: Grid<Direction?>,
+  pencil: Map<Patch, Direction>,
+  plan: Plan?,
+}
+
 type Model {
   level: Level,
   currents: Grid<Direction>,
@@ -30,6 +38,7 @@ type Model {
   ink: Grid<Direction?> = Grid.filled(none),
   pencil: Map<Patch, Direction> = Map(),
   plan: Plan? = none,
+  history: List<(Text, Page)> = [],  // each move's command, and the page before it
 }
 
 fn Model.has(self, patch: Patch) -> Bool { max(patch.column, patch.row) < @level.width }
@@ -86,8 +95,32 @@ type Expected = chart(below: List<Text>) | words(Text) | exactly(Text) | refusal
 
 const off_the_sea = Expected.refusal("Name a patch from A1 to")
 
+fn Model.page(self) -> Page {
+  Page { reports: @reports, ink: @ink, pencil: @pencil, plan: @plan }
+}
+
 // Makes the move, or does nothing if it's against the rules.
 fn Model.make(edit self, move: Move) -> Expected {
+  before = @page()
+  expected = @apply(move)
+  if move is not :undo and @page() != before {
+    @history.push((Text(move.line().cut(' ').0), before))
+  }
+
+  expected
+}
+
+fn Model.undo(edit self) -> Expected {
+  (command, page) = copy @history.last() else return :refusal("There's nothing to undo.")
+  if page.reports != @reports { return :refusal("A cork can't be taken back") }
+  @ink = page.ink
+  @pencil = page.pencil
+  @plan = page.plan
+  _ = @history.pop()
+  :chart(["Took back your last move: {command}."])
+}
+
+fn Model.apply(edit self, move: Move) -> Expected {
   match move {
     :cork(patch) => @release(patch)
     :pencil(start, trail) => @draw(start, trail)
@@ -111,6 +144,7 @@ fn Model.make(edit self, move: Move) -> Expected {
       :words("By your chart: {name_of(start)}")
     }
     :check => @check()
+    :undo => @undo()
     :chart => :chart([])
     :help => :words("A bath duck dreams of the harbor")
     :nonsense => :refusal("That isn't a command")
@@ -328,6 +362,13 @@ test "every reply and the replay show what a plain model expects" (
   harbor = Beach { patch: Patch { column: level.width - 1, row: 1 }, side: :east }
   sea = Sea { width: level.width, currents }
   _ = play_both(Puzzle { ..small_puzzle(), level, sea, harbor }, moves)
+}
+
+// Generated moves seldom go back far, or make a hint that inks anything.
+test "the model agrees on taking back every move since the last cork" (moves: List<Move>) {
+  opening: List<Move> = [:pencil(at("D2"), [:north]), :cork(at("D4")), :hint]
+  middle = moves.filter(move => move is not :cork(_))
+  _ = play_both(small_puzzle(), opening + middle + List.filled(middle.size + 2, Move.undo))
 }
 
 // A launch after generated moves often has no plan.

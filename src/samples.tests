@@ -57,6 +57,7 @@ pub type Move =
   | hint
   | plan(is_inland: Bool, row: Coordinate, Strokes)
   | check
+  | undo
   | chart
   | help
   | nonsense
@@ -78,6 +79,7 @@ pub fn Move.line(self) -> Text {
       "plan {if is_inland { "B" } else { "A" }}{row + 1}{words.join("")}"
     }
     :check => "check"
+    :undo => "undo"
     :chart => "chart"
     :help => "help"
     :nonsense => "swim"

@@ -122,6 +122,46 @@ test "any number of corks that I'm told is how many more I may release" (
   }
 }
 
+test "however I use undo, I hear of no more corks than the level allows" (
+  level: Level,
+  undos: [Bool; 36],
+) {
+  var game = Game(deal(level, 0)), heard = 0
+  for i, patch in patches(level.width) {
+    _ = respond(edit game, "pencil {patch_name(patch)} e")
+    reply = respond(edit game, "cork {patch_name(patch)}") else panic("a command gets an answer")
+    if reply.text.contains("\nThe cork from") { heard += 1 }
+    if undos[i] {
+      for _ in 0..2 { _ = respond(edit game, "undo") }
+    }
+  }
+
+  expect heard <= level.corks and game.chart.corks_left() == level.corks - heard
+}
+
+test "the game goes on the same without a move that was taken back, or a line that changed nothing" (
+  earlier: List<Move>,
+  slip: Move,
+  later: List<Move>,
+) {
+  var careful = Game(small_puzzle())
+  for move in earlier { _ = respond(edit careful, move.line()) }
+
+  var hasty = copy careful
+  _ = respond(edit hasty, slip.line())
+  if hasty.chart != careful.chart {
+    if slip is :undo { return }
+    reply = respond(edit hasty, "undo") else panic("a command gets an answer")
+    expect reply.text.contains("\nTook back your last move: ") == (slip is not :cork(_))
+    if slip is :cork(_) { return }
+  }
+
+  rewind = List.filled(earlier.size + later.size + 1, Text("undo"))
+  for line in later.map(move => move.line()) + rewind + ["launch"] {
+    expect respond(edit hasty, line) == respond(edit careful, line)
+  }
+}
+
 table Verb | word: Str {
   cork     | "cork"
   pencil   | "pencil"
@@ -129,6 +169,7 @@ table Verb | word: Str {
   hint     | "hint"
   plan     | "plan"
   check    | "check"
+  undo     | "undo"
   chart    | "chart"
   help     | "help"
 }

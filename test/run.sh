@@ -41,6 +41,16 @@ quick_check 69897 'A1 C2 A4 A6 F2 B4 B1 B3' 'A5 F6 w D6 w E4 w' "can't win"
 quick_check 158945 'C4 B6 C5 D6 F2 C3 C6' 'A6 A3 e A5 e D1 s' 'The first doubt is at A6.'
 quick_check 892658 'A5 E6 C5' 'A6 E5 w D3 w E2 w' "can't win"
 
+# There's no limit to how far undo goes back.
+moves=20000
+{
+  yes 'plan A1
+plan A2' | head -n $moves
+  yes undo | head -n $((moves + 1))
+} | "$PROGRAM" --level ocean --seed 1 | grep -e '^Took back' -e 'nothing to undo' | uniq -c > out
+expect_text "$moves Took back your last move: plan."
+expect_text " 1 There's nothing to undo."
+
 # A folder is input that can't be read.
 code=0
 "$PROGRAM" --seed 1 < . > /dev/null 2> out || code=$?
