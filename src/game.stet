@@ -3,7 +3,7 @@ import ./advice { cannot_win, check_lines, sure_to_win }
 import ./chart { Chart, Markings }
 import ./foretelling { foretells, foretold_fate, is_foretold }
 import ./geometry { Direction, Patch }
-import ./hints { certain_arrows, fits, is_forced }
+import ./hints { Fates, certain_arrows, fits, is_forced }
 import ./puzzle { Level, Puzzle }
 import ./rehearsal { all_certain, forecast, rehearsal_lines }
 import ./sea { Fate, has_fate }
@@ -44,6 +44,23 @@ pub type Game {
 
   claim if @chart.plan is some(plan) { @chart.level.allows(plan) }
 
+  // A cork that's spent stays spent, and its report stays on the chart.
+  claim every method { @chart.corks.size >= (old @chart).corks.size }
+  claim every method {
+    every patch: Patch {
+      if (old @chart).reports.at(patch) is some(fate) { @chart.reports.at(patch) == fate }
+    }
+  }
+
+  claim every move in @past { may_return_to(@chart.level, @chart.reports, move.before) }
+
+// The markings have no ink but what the reports force, and no plan that the level forbids.
+pub spec fn may_return_to(level: Level, reports: Fates, markings: Markings) -> Bool {
+  (if markings.plan is some(plan) { level.allows(plan) }) and every patch: Patch {
+    if markings.ink.at(patch) is some(arrow) { is_forced(level.width, reports, patch, arrow) }
+  }
+}
+
 pub type Refusal =
   | no_corks_left
   | already_released(Patch, Fate)
@@ -67,7 +84,7 @@ pub fn Game.new(puzzle: Puzzle) -> Game {
   claim identical(result.puzzle, puzzle)
 
   // The chart starts blank.
-  claim result.chart.corks.is_empty() and result.chart.plan is none
+  claim result.chart.corks.is_empty() and result.chart.plan is none and result.past.is_empty()
   claim every patch: Patch { result.chart.arrow_at(patch) is none }
 
   Game { puzzle, chart: Chart { level: puzzle.level, harbor: puzzle.harbor } }
@@ -98,6 +115,7 @@ pub fn Game.release_cork(edit self, patch: Patch) -> Fate {
     has_fate(@puzzle.sea, patch, result)
       and @chart.reports.at(patch) == result
       and @chart.corks == old @chart.corks + [patch]
+      and @past.is_empty()
   }
 
   // The other reports, the ink, the pencil marks and the plan stay as they were.
@@ -186,10 +204,15 @@ fn plan_refusal(level: Level, plan: Plan) -> Refusal? {
 
 // Lets `undo` go back to the markings from before a command, unless it changed nothing.
 pub fn Game.remember(edit self, kind: MoveKind, take before: Markings) {
+  proved require may_return_to(@chart.level, @chart.reports, before)
+
   if before != @chart.markings() { @past.push(PastMove { kind, before }) }
 }
 
 pub fn Game.undo(edit self) -> MoveKind {
+  claim fails == (old @past).is_empty()
+  claim if fails { identical(self, old self) }
+
   latest = @past.pop() else {
     fail if @chart.corks.is_empty() { Refusal.nothing_to_undo } else { Refusal.cork_is_final }
   }

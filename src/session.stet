@@ -4,7 +4,7 @@ import ./chart { Chart }
 import ./command { Command, Mark, Mistake, parse }
 import ./drawing { draw_chart }
 import ./foretelling { is_foretold }
-import ./game { Game, Refusal }
+import ./game { Game, MoveKind, PastMove, Refusal }
 import ./geometry { Direction, Patch, Width, grids_are_identical, patches }
 import ./hints { certain_arrows }
 import ./notation { arrow, beach_label, beach_name, patch_name, plan_command }
@@ -14,7 +14,7 @@ import ./replay { replay }
 import ./sea { Fate, has_fate }
 import ./voyage { is_true_voyage }
 
-part proofs/secrecy
+part proofs/secrecy, proofs/undo
 
 pub data Reply { text: Text, is_last: Bool = false }
 
@@ -98,6 +98,27 @@ spec fn keeps_to_its_part(game: Game, command: Command, after: Chart) -> Bool {
   }
 }
 
+// A move adds to the past, and undo takes from it. A cork that's released leaves none to go back
+// to.
+spec fn keeps_history(before: Game, command: Command, after: Game) -> Bool {
+  if is_refused(before, command) { return identical(after.past, before.past) }
+  match command {
+    :cork(_) => after.past.is_empty()
+    :pencil(_) => remembers(before, :pencil, after)
+    :erase(_) => remembers(before, :erase, after)
+    :hint => remembers(before, :hint, after)
+    :plan(_) => remembers(before, :plan, after)
+    :undo => identical(after.past, before.past[..before.past.size - 1])
+      and identical(after.chart.markings(), before.past[before.past.size - 1].before)
+    :check | :launch | :chart | :help | :quit => identical(after.past, before.past)
+  }
+}
+
+spec fn remembers(before: Game, kind: MoveKind, after: Game) -> Bool {
+  if after.chart == before.chart { return identical(after.past, before.past) }
+  identical(after.past, before.past + [PastMove { kind, before: before.chart.markings() }])
+}
+
 pub fn respond(edit game: Game, line: Str) -> Reply? {
   // No line changes the sea, and one that's refused or isn't a command costs nothing.
   claim identical(game.hidden(), (old game).hidden())
@@ -105,6 +126,18 @@ pub fn respond(edit game: Game, line: Str) -> Reply? {
     keeps_to_its_part(old game, command, game.chart)
   } else {
     identical(game.chart, old game.chart)
+  }
+
+  claim if parse(line, game.chart.level.width) returns some(command) {
+    keeps_history(old game, command, game)
+  } else {
+    identical(game.past, old game.past)
+  }
+
+  // Undo shows the chart as it now stands, and names the move that it took back.
+  claim if parse(line, game.chart.level.width) returns some(:undo)
+      and (old game.past).last() is some(latest) {
+    result?.text == undo_answer(game.chart, latest.kind)
   }
 
   // A hint is worked out from the reports alone.
@@ -183,6 +216,7 @@ fn perform(edit game: Game, command: Command) -> Reply {
   claim identical(game.hidden(), (old game).hidden())
   claim fails == is_refused(old game, command)
   claim keeps_to_its_part(old game, command, game.chart)
+  claim keeps_history(old game, command, game)
 
   // What's told of a cork, or repeated in its refusal, is the report on the chart.
   claim if succeeds and command is :cork(patch) {
@@ -243,7 +277,7 @@ fn perform(edit game: Game, command: Command) -> Reply {
     :launch => Reply { text: replay(game.launch()), is_last: true }
     :undo => {
       kind = game.undo()
-      Reply { text: "{overview(game.chart)}\nTook back your last move: {kind}." }
+      Reply { text: undo_answer(game.chart, kind) }
     }
     :chart => Reply { text: overview(game.chart) }
     :help => Reply { text: help(game.chart) }
@@ -321,6 +355,10 @@ fn foretold_report(patch: Patch, fate: Fate, width: Width) -> Text {
     :lands(beach, days) => "A cork from {patch_name(patch)} would wash up on beach {beach_name(beach, width)} after {days.with_noun("day", "days")}."
     :circles => "A cork from {patch_name(patch)} would circle forever."
   }
+}
+
+fn undo_answer(chart: Chart, kind: MoveKind) -> Text {
+  "{overview(chart)}\nTook back your last move: {kind}."
 }
 
 fn inked(chart: Chart) -> List<Patch> {

@@ -2,7 +2,7 @@
 // calls this code. It plays two games side by side, whose seas, seeds and solutions may all differ.
 part of session
 
-// Two games with the same level and harbor start with the same chart and the same welcome.
+// Two games with the same level and harbor start with the same chart, past and welcome.
 pub fn start_alike(first: Puzzle, second: Puzzle) -> ProofOnly<Bool> fails nothing {
   require first.sea.width == first.level.width, second.sea.width == second.level.width
   require first.level == second.level, first.harbor == second.harbor
@@ -10,13 +10,15 @@ pub fn start_alike(first: Puzzle, second: Puzzle) -> ProofOnly<Bool> fails nothi
 
   (one, other) = (Game(first), Game(second))
   is_same_welcome = welcome(one.chart) == welcome(other.chart)
-  proof_only(is_same_welcome and identical(one.chart, other.chart))
+  proof_only(
+    is_same_welcome and identical(one.chart, other.chart) and identical(one.past, other.past)
+  )
 }
 
-// Any line gets the same reply in both, and leaves their charts the same for the next line, unless
-// it launches the duck, or releases a cork whose two reports differ.
+// Any line gets the same reply in both, and leaves their charts and pasts the same for the next
+// line, unless it launches the duck, or releases a cork whose two reports differ.
 pub fn stay_alike(edit first: Game, edit second: Game, line: Str) -> ProofOnly<Bool> fails nothing {
-  proved require identical(first.chart, second.chart)
+  proved require identical(first.chart, second.chart), identical(first.past, second.past)
   claim result
 
   command = parse(line, first.chart.level.width) catch _ { none }
@@ -36,5 +38,9 @@ pub fn stay_alike(edit first: Game, edit second: Game, line: Str) -> ProofOnly<B
   prove first.chart.ink == second.chart.ink
   proof grids_are_identical(first.chart.reports, second.chart.reports)
   prove identical(first.chart, second.chart)
-  proof_only(identical(one, other) and identical(first.chart, second.chart))
+  proof_only(
+    identical(one, other)
+      and identical(first.chart, second.chart)
+      and identical(first.past, second.past)
+  )
 }
