@@ -27,10 +27,11 @@ Type one command on each line. The chart needs a terminal that shows UTF-8.
 | `plan A3 B3 e` | Plans to start at A3 and paddle east at B3, and tries that on your own arrows |
 | `check` | Says whether your reports make the plan sure to win, hopeless or a gamble. It's free |
 | `launch` | Commits the duck to the plan, replays the voyage and reveals the currents |
+| `undo` | Takes back your last move, unless it released a cork |
 | `chart`, `help`, `quit` | Show the chart, show the rules, and leave |
 
-Every move takes a day, including the last one, onto the beach. The duck starts in column A. A
-stroke moves it one patch in any direction, in place of that day's drift.
+Each step from a patch takes a day, including the last one, onto the beach. The duck starts in
+column A. A stroke moves it one patch in any direction, in place of that day's drift.
 
 A line that's refused or isn't understood costs you nothing. Your last accepted plan still stands,
 and the answer names it, unless it's repeating or foretelling a cork's report.
@@ -46,6 +47,26 @@ This wins the small sea above, with a guess at the last patch:
     pencil D1 e
     plan A1 C1 e
     launch
+
+## Taking back a slip
+
+A *move* is a line that changes something on the chart or in the line below it. Changing or erasing
+a pencil mark counts, even where ink covers it. A line that changes nothing isn't a move, such as
+`check`, a refused line, a free cork, the same plan again, or a hint that inks nothing new.
+
+`undo` takes back your latest move, whole, and the game goes on as if you had never made it. It
+shows the chart, and names the command below it:
+
+    Took back your last move: erase.
+
+Type it again to take back the move before that, and so on. An undo isn't itself a move, and there's
+no redo.
+
+**A cork that you've released is final.** You've read its report, so getting it back would give you
+more corks than the level allows. `undo` goes back through any number of moves, but stops at your
+latest cork:
+
+    A cork can't be taken back, and neither can the moves before it.
 
 ## Free corks, and checking a plan
 
@@ -119,6 +140,11 @@ Drawing the ink, and the "Now certain" line that names it, are only tested.
 - Each command changes only its own part of the chart. One that's refused or isn't understood
   changes nothing.
 - No reply is marked as the game's last but those to `quit` and to the launch of a plan.
+
+**Undo.** It's proved that `undo` takes back any move but a cork, and leaves the whole game as it was
+just before that move, including what the next `undo` would take back. Any other line that changes
+nothing leaves the whole game as it was, and so does an `undo` that's refused. No line gives back a
+cork or removes a report. The words of the answer and of the refusals are only tested.
 
 **Plans.** It's proved that once a rehearsal says "Every current on the way is certain", launching
 that plan sails the very voyage that was rehearsed, whatever you do in between. A rehearsal that
