@@ -104,81 +104,78 @@ longest drifts. With `--level ocean --seed 892658`, it's the last of these:
 
 ## What's proved, and what isn't
 
-**The sea.** It's proved that a move goes one patch in the named direction, and reaches a beach
-exactly at the coast. No line that you type changes the sea.
+The rules below are proved, unless they're called only tested. Three limits apply to all of them:
+- **Reading and wording are only tested,** except where a rule says what a reply contains. That
+  covers turning your line into a command, the names of patches, drawing the chart, the count of
+  corks that you're shown, and the words of each reply, down to "You win" and "You lose".
+- **The proofs are about the answers that you get.** Following a cork, sailing and working out a hint
+  are proved to finish. That everything else finishes, and that the game never crashes, is only
+  tested. Nothing has a proved limit on its time.
+- **Some rules are *checked on every call*.** The game tests its own result before it uses it, and
+  the proof is that this test is enough.
 
-**Corks.** It's proved that a report has the exact beach and days that the currents give, and says
-that a cork circles only if it would never land. The reply to `cork` ends with those words. The
-number in it is the one drawn beside that beach, and no other beach has it. That proof stops at the
-grid's lines: trimming and joining them, passing them the level's size, and what's written inside
-each patch are only tested. That the number of corks you're told you have, by `help` or below the
-chart, is how many more you may release is also only tested.
+**The sea.** Each step goes one patch in the named direction, and reaches a beach exactly at the
+coast. No line that you type changes the sea.
 
-**Foretold corks.** It's proved that a cork is never spent on a foretold patch, and that the answer
-ends with the true report, even with no corks left. Before a cork is spent or advised, two seas that
-fit and give it different reports are found, and that's checked on every call. The rest of the
-answer's words are only tested.
+**Corks.** A report has the exact beach and days that the currents give, and says that a cork
+circles only if it would never land. The reply to `cork` ends with that report. Each beach has a
+number of its own, and the report uses the one that's laid out beside that beach. Printing that
+layout, at the level's size, is only tested.
 
-**Checks.** It's proved that a plan is called sure to win only if it wins in every sea that fits,
-and is said not to win only if it wins in none, so the launch never belies either. It's called a
-gamble only if the seas that fit allow both. That rule is checked on every call, by sailing the plan
-in a sea of each kind. It's proved that a cork is advised only if you have one left, and never on a
-foretold patch. Finding the first doubt, that the advice is measured from it and isn't left out, and
-the line that names the plan, are only tested. The tests compare the verdict, the doubt and the
-advised patch with trying every current on a 3 by 3 sea.
+**Foretold corks.** A cork on a foretold patch is free, even with none left, and its answer ends
+with the true report. That a cork is spent or advised only on a patch that isn't foretold is checked
+on every call, by finding two seas that fit and give it different reports.
 
-**Hints.** It's proved that an arrow is inked only if every sea that fits your reports has it,
-whatever moves you've made, so it's always the true current. A hint also misses no such arrow.
-Drawing the ink, and the "Now certain" line that names it, are only tested.
+**Checks.** A plan is called sure to win only if it wins in every sea that fits, and you're told that
+it can't win only if it wins in none. So the launch bears out either verdict. A plan is called a
+gamble only if it could both win and lose, which is checked on every call. A cork is advised only if
+you have one left. It's only tested that the first doubt is the right patch, and that you're advised
+the nearest cork to it whenever there is one.
 
-**Moves.** It's proved that:
-- A cork is released unless its patch is foretold, as any with a report is, or the supply is spent.
-  You never get more than the level allows.
+**Hints.** A hint inks exactly the arrows that every sea that fits has. So whatever moves you've
+made, ink is always the true current.
+
+**Commands.**
+- A cork is released unless its patch is foretold or has a report, or the supply is spent. You never
+  get more than the level allows.
 - A plan is accepted exactly when it starts in column A and has no more strokes than the level
   allows, each on a patch of its own.
 - Penciling and erasing set just the marks that they're given.
 - Each command changes only its own part of the chart. One that's refused or isn't understood
   changes nothing.
-- No reply is marked as the game's last but those to `quit` and to the launch of a plan.
+- Only `quit` and the launch of a plan end the game. That the program then stops is only tested.
 
-**Undo.** It's proved that `undo` takes back any move but a cork, and leaves the whole game as it was
-just before that move, including what the next `undo` would take back. Any other line that changes
-nothing leaves the whole game as it was, and so does an `undo` that's refused. No line gives back a
-cork or removes a report. The words of the answer and of the refusals are only tested.
+**Undo.** `undo` takes back the moves that you've made since your last spent cork, latest first. Each
+time, the whole game is as it was just before that move, including what the next `undo` would take
+back. A line that changes nothing makes no difference to `undo`. No line gives back a cork or
+removes a report.
 
-**Plans.** It's proved that once a rehearsal says "Every current on the way is certain", launching
-that plan sails the very voyage that was rehearsed, whatever you do in between. A rehearsal that
-relies on your pencil is right if the marks that it relies on are. Spelling out the route, its end,
-those marks and any unused strokes, and joining those lines into a reply, is only tested.
+**Plans.** The answer to `plan` tries it on your own arrows. Once that says "Every current on the way
+is certain", launching the plan sails that very voyage, whatever you do in between. If it relies on
+your pencil, it's right as long as those marks are. Listing the route, those marks and any unused
+strokes is only tested.
 
-**The plan that stands.** It's proved that while you have a plan, the answer to any line that's
-refused or isn't understood ends by naming it, but for a repeated or foretold cork's, and that
-`check` judges and `launch` sails that very plan. How the plan is spelled, the reason above it, and
-that no other answer has that line, are only tested.
+**The plan that stands.** While you have a plan, the answer to any line that's refused or isn't
+understood ends by naming it, except for a repeated or foretold cork. `check` judges that very plan,
+and `launch` sails it. It's only tested that the plan is spelled correctly, and that no other answer
+has that line.
 
-**The voyage.** It's proved that each day follows your stroke, on the duck's first visit to that
-patch, or else the current. It ends on the beach that it reaches, or in a loop that it would never
-leave. The replay's words and its arrows are only tested.
+**The voyage.** Each day follows your stroke, on the duck's first visit to that patch, or else the
+current. The voyage ends on the beach that the duck reaches, or in a loop that it would never leave.
+How the replay tells and draws it is only tested.
 
-**Fair seas.** It's proved that a sea that's dealt can be won within the level's rules, and that
-every win takes all of the strokes and at least two days more than the sea is wide. Some choice of
-corks from the supply makes every current on a winning route certain, though finding it is up to
-you. These rules are checked on every deal, which grows seas until one passes, and the proof is that
-those checks are enough. That some sea does pass, and that it has an eddy and a current into the
-harbor, is only tested. So is that those corks still do it when some of them are foretold.
+**Fair seas.** Every sea can be won within the level's rules. Every win takes all of the strokes, and
+at least two days more than the sea is wide. Some choice of corks from the supply makes every
+current on a winning route certain, though finding it is up to you. These rules are checked on every
+deal, which makes seas until one passes. It's only tested that each sea has an eddy and a current
+into the harbor, and that the right corks still work when some of them turn out to be foretold. In
+trials on 50,000 seas of each level, the slowest deal took about 50 ms.
 
-**The secret.** It's proved that two games with the same level and harbor get the same welcome, and
-the same reply to every line, until a cork's report differs or the duck is launched. That leaves out
-how long a reply takes, and the seed, which is printed so that you can play a sea again. That
-src/main.stet prints nothing else, and stops at the last reply, is only tested.
+**The secret.** Until you launch, you see nothing of the currents but what your corks report. Two
+games with the same level and harbor get the same welcome, and the same reply to every line, until a
+cork's report differs. That leaves out how long a reply takes, and the seed, which is printed so
+that you can play a sea again. That the program prints nothing else is only tested.
 
-**Finishing.** It's proved that following a cork, sailing and working out a hint never loop forever.
-The other proofs cover the calls that return. That a deal, a check and the search for a foretold
-report finish, and that nothing panics, is only tested. In trials on 50,000 seas of each level, the
-slowest deal took about 50 ms. No search has a proved limit on its time, and no hint or cork that
-was tried was as slow as the check above.
-
-**Only tested,** besides the above: turning your words into a command and its marks, the names of
-patches, and the rest of the wording. src/model.tests plays generated games on every level beside a
-plain model of the rules, and compares the replay, each chart and the lines below it with the
-model's.
+**The tests.** src/model.tests plays generated games on every level beside a plain model of the
+rules, and compares the replay, each chart and the lines below it. Other tests compare `check`'s
+verdict, first doubt and advice with trying every current on a 3 by 3 sea.
