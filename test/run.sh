@@ -23,8 +23,8 @@ for seed in 0 1 2 3 4 5 6 7 8 18446744073709551615; do
   expect_text 'You win.'
 done
 
-# A check gets two seconds of the processor. The last of these is the slowest that was found, and
-# the others were slow for earlier searches.
+# A check gets two seconds of the processor, even in the unoptimized build that a plain
+# `stet test --scripts` makes, which is about four times as slow. Each was slow for some search.
 quick_check() {
   { printf 'cork %s\n' $2; printf 'plan %s\ncheck\n' "$3"; } > in
   (ulimit -t 2; "$PROGRAM" --level ocean --seed $1 < in > out) || { echo "sea $1 failed"; exit 1; }
@@ -40,6 +40,10 @@ quick_check 536279 'A4' 'A4 F5 s E1 w A1 s' "can't win"
 quick_check 69897 'A1 C2 A4 A6 F2 B4 B1 B3' 'A5 F6 w D6 w E4 w' "can't win"
 quick_check 158945 'C4 B6 C5 D6 F2 C3 C6' 'A6 A3 e A5 e D1 s' 'The first doubt is at A6.'
 quick_check 892658 'A5 E6 C5' 'A6 E5 w D3 w E2 w' "can't win"
+quick_check 169523 'C5 A6 B1 B2' 'A1 D5 n E4 n C4 n' "can't win"
+quick_check 923579 'D1 B2 B1' 'A1 F2 w C2 s E4 w' "can't win"
+quick_check 335062 'C1 D1' 'A4 F3 n F1 w E6 n' "can't win"
+quick_check 169523 'C5 A6 B1 B2' 'A1 F1 s F2 s F3 s' 'The first doubt is at A1.'
 
 # There's no limit to how far undo goes back.
 moves=20000
