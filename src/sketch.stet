@@ -272,7 +272,14 @@ inline fn Sketch.step(self, pen: Pen, from: Patch, side: Direction) -> Step {
     return if pen.halt == :at(next) { :arrives } else { :blocked }
   }
 
+  if pen.halt is :at(stop) and @is_out_of_days(from, next, stop) { return :blocked }
   if @halts.at(next) is some(other) and other != pen.halt { :blocked } else { :enters(next) }
+}
+
+// A cork that takes this step would be too late for its beach, if it went by way of the stop.
+fn Sketch.is_out_of_days(self, from: Patch, next: Patch, stop: Patch) -> Bool {
+  @fates.at(from) is some(:lands(beach, days))
+    and days <= 1 + next.distance_to(stop) + stop.distance_to(beach.patch)
 }
 
 // Once a route leaves a patch, it has no need of that patch's neighbors, unless it has days to fill

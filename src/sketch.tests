@@ -35,6 +35,14 @@ test "a cork can halt only at the stops that it has the days to reach" {
   expect possible == [:at(at("B1")), :at(at("B2"))]
 }
 
+test "a cork can go by way of a distant stop if it has just the days" {
+  var halts = Grid.filled<Halt?>(none)
+  halts.set(at("A1"), :at(at("B3")))
+  (picture, has_days) = each(("v>> v^< >^^", true), ("v>> >^< ^^^", false))
+  reports = reports_of(sea_of(picture), [at("A1")])
+  expect (sea_with_halts(3, reports, stops_at([at("B3")]), halts) is not none) == has_days
+}
+
 test "the reports and halts of a real sea lead to a sea that has them all" (
   currents: Grid<Direction>,
   seed: u8?,
