@@ -34,32 +34,20 @@ pub fn sea_with_halts(width: Width, reports: Fates, stops: Stops, halts: Halts) 
     }
   }
 
-  search = Search { width }
-  if slowest_cork_alone(reports) is some(alone)
-      and Sketch { search, stops, fates: with_last_days(alone), halts }.finish() is none {
-    return none
-  }
+  sketch = Sketch { search: Search { width }, stops, fates: with_last_days(reports), halts }
+  if sketch.is_hopeless(none) { return none }
 
-  Sketch { search, stops, fates: with_last_days(reports), halts }.finish()
-}
-
-// The slowest cork makes the longest wall. If that's enough to rule the halts out, there's no need
-// to try it with each of the other corks' routes.
-fn slowest_cork_alone(reports: Fates) -> Fates? {
-  claim if result is some(alone) {
-    every patch: Patch {
-      alone.at(patch) is none or alone.at(patch) == reports.at(patch)
+  // If one cork is enough to rule the halts out, there's no need to try each of its routes with
+  // each of the other corks'.
+  for patch in all_patches {
+    some(:lands(beach, days)) = reports.at(patch) else continue
+    alone = with_last_days(Grid.filled<Fate?>(none).updated(patch, :lands(beach, days)))
+    if days > 1 and alone != sketch.fates and Sketch { ..sketch, fates: alone }.finish() is none {
+      return none
     }
   }
 
-  slowest = try all_patches.max_by(patch => if reports.at(patch) is some(:lands(_, days)) {
-    days
-  } else {
-    0
-  })
-
-  alone = Grid.filled<Fate?>(none).updated(slowest, reports.at(slowest))
-  if alone == reports { none } else { alone }
+  sketch.finish()
 }
 
 // A cork spends its last day beside its beach. Writing that down first rules out many a route.

@@ -44,6 +44,8 @@ quick_check 169523 'C5 A6 B1 B2' 'A1 D5 n E4 n C4 n' "can't win"
 quick_check 923579 'D1 B2 B1' 'A1 F2 w C2 s E4 w' "can't win"
 quick_check 335062 'C1 D1' 'A4 F3 n F1 w E6 n' "can't win"
 quick_check 169523 'C5 A6 B1 B2' 'A1 F1 s F2 s F3 s' 'The first doubt is at A1.'
+quick_check 169523 'D2 B6 A4 A6 F1 C6 A3' 'A6 E3 w D5 n F3 w' "can't win"
+quick_check 207128 'D1 F1 F2 C5 D5 B5' 'A4 F3 w D4 n F6 w' "can't win"
 
 # There's no limit to how far undo goes back.
 moves=20000
