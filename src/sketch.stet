@@ -71,6 +71,23 @@ fn with_last_days(reports: Fates) -> Fates {
   fates
 }
 
+// Looks for the halts only in seas whose corks reach their beaches just as the example's do. That's
+// quick, but none doesn't mean that there's no such sea. The example has to fit the reports.
+pub fn sea_like(example: Sea, reports: Fates, stops: Stops, halts: Halts) -> Sea? {
+  var sketch = Sketch { search: Search { width: example.width }, stops, fates: reports, halts }
+  for start in all_patches {
+    some(:lands(beach, days)) = reports.at(start) else continue
+    var here = start
+    for left in reverse 1..=days {
+      sketch.fates.set(here, :lands(beach, left))
+      sketch.tracks.set(here, example.currents.at(here))
+      here = example.downstream(here) else break
+    }
+  }
+
+  sketch.finish()
+}
+
 // Looks for a sea in which one drift halts anywhere else. The nearest halts are the likeliest.
 pub fn sea_with_other_halt(
   width: Width,

@@ -1,6 +1,7 @@
 import ./halts { stops_at }
 import ./puzzle { deal }
 import ./samples { all_at, at, beach, reports_of, sea_of }
+import ./voyage { Plan, sail }
 
 fn watched_halt(sea: Sea, stops: Stops, from: Patch) -> Halt {
   var here = from
@@ -57,6 +58,34 @@ test "the reports and halts of a real sea lead to a sea that has them all" (
 
   found = sea_with_halts(6, reports_of(real, corks), stops, halts) else panic("the real one fits")
   expect reports_of(found, corks) == reports_of(real, corks)
+  for patch in all_patches {
+    if halts.at(patch) is some(halt) { expect watched_halt(found, stops, patch) == halt }
+  }
+}
+
+test "a sea like an example keeps its corks' routes, and has the halts of any sea that does" (
+  currents: Grid<Direction>,
+  seed: u8?,
+  corks: List<Patch>,
+  others: Grid<Direction>,
+  strokes: [Patch; 3],
+  starts: [Patch; 4],
+) {
+  example = seed.map(number => deal(:ocean, number).sea) else Sea { width: 6, currents }
+  crossed = corks.flat_map(cork => sail(example, Plan { start: cork, strokes: [] }).legs)
+  var real = Sea { width: 6, currents: others }
+  for leg in crossed { real.currents.set(leg.from, leg.direction) }
+
+  stops = stops_at(strokes)
+  var halts = Grid.filled<Halt?>(none)
+  for patch in strokes[..] + starts[..] { halts.set(patch, watched_halt(real, stops, patch)) }
+
+  found = sea_like(example, reports_of(real, corks), stops, halts) else panic("the real one does")
+  expect reports_of(found, corks) == reports_of(real, corks)
+  for leg in crossed {
+    expect example.drift(leg.from) is :circles or found.currents.at(leg.from) == leg.direction
+  }
+
   for patch in all_patches {
     if halts.at(patch) is some(halt) { expect watched_halt(found, stops, patch) == halt }
   }

@@ -4,7 +4,7 @@ import ./geometry { Beach, Grid, Patch, Width, all_patches }
 import ./halts { Halts, Stops, has_halts }
 import ./hints { Fates, fits, gives_reports }
 import ./sea { Sea }
-import ./sketch { sea_with_halts }
+import ./sketch { sea_like, sea_with_halts }
 import ./voyage { Plan, Voyage, is_true_voyage, sail }
 
 pub type Verdict = sure_win | no_win | gamble
@@ -47,6 +47,7 @@ type Trials {
   stops: Stops,
   found: Map<Halts, Sea> = Map(),
   ruled_out: List<Halts> = [],
+  examples: List<Sea> = [],  // each sea whose corks had to be given new routes
 }
   claim every method {
     @width == old @width and identical(@reports, old @reports) and identical(@stops, old @stops)
@@ -85,7 +86,7 @@ fn Trials.sea_with(edit self, halts: Halts) -> Sea? {
   if @ruled_out.any(part => includes(halts, part)) { return none }
   for part in parts_of(halts) {
     if @found.has(part) { continue }
-    sea = sea_with_halts(@width, @reports, @stops, part) else {
+    sea = @search(part) else {
       @ruled_out.push(part)
       return none
     }
@@ -94,6 +95,19 @@ fn Trials.sea_with(edit self, halts: Halts) -> Sea? {
   }
 
   @found.get(halts) else panic("the whole is one of its parts")
+}
+
+// Most of a search goes into the corks' routes, and those that suited other halts often suit these.
+fn Trials.search(edit self, halts: Halts) -> Sea? {
+  claim if result is none { is_impossible(@width, @reports, @stops, halts) }
+
+  for example in reverse @examples {
+    if sea_like(example, @reports, @stops, halts) is some(sea) { return sea }
+  }
+
+  sea = try sea_with_halts(@width, @reports, @stops, halts)
+  @examples.push(sea)
+  sea
 }
 
 // Lists each way to keep some or all of the halts, with the smallest first.
