@@ -179,7 +179,7 @@ fn Sketch.lead_on(self, patch: Patch) -> Sea? {
     every sea: Sea { not @allows(sea) }
   }
 
-  if @is_hopeless(none) { return none }
+  if @has_choice(patch) and @is_hopeless(none) { return none }
   for tried, current in Direction.all {
     invariant every sea: Sea {
       if @allows(sea) { Int(sea.currents.at(patch)) >= tried }
@@ -201,6 +201,11 @@ fn Sketch.consequence(self, patch: Patch, current: Direction) -> Consequence {
   if @tracks.at(patch) is some(track) and track != current { return :impossible }
   fate = @fates.at(patch) else return :nothing_new
   @search.consequence(@fates, patch, fate, current)
+}
+
+// Looking for walls costs more than a forced step does, so that waits for the next choice.
+fn Sketch.has_choice(self, patch: Patch) -> Bool {
+  Direction.all.count(current => @consequence(patch, current) is not :impossible) > 1
 }
 
 fn Sketch.with_current(self, patch: Patch, current: Direction) -> Sketch? {
@@ -230,7 +235,7 @@ fn Sketch.draw(self, pen: Pen) -> Sea? {
     every sea: Sea { not @leads(sea, pen) }
   }
 
-  if @is_hopeless(pen) { return none }
+  if @has_choice(pen.tip) and @is_hopeless(pen) { return none }
   for tried, arrow in Direction.all {
     invariant every sea: Sea {
       if @leads(sea, pen) { Int(@best_arrow(sea, pen)) >= tried }
