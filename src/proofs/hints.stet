@@ -1,7 +1,7 @@
 // Lemmas that tie the search's steps to what corks really do.
 part of hints
 
-proof fn landing_takes_time(sea: Sea, from: Patch, beach: Beach, days: Int) {
+pub proof fn landing_takes_time(sea: Sea, from: Patch, beach: Beach, days: Int) {
   require lands(sea, from, beach, days)
   claim days > from.distance_to(beach.patch)
   decreases days

@@ -75,6 +75,42 @@ proof fn has_a_last_day(sea: Sea, from: Patch, beach: Beach, days: Int) {
   if sea.downstream(from) is some(next) { has_a_last_day(sea, next, beach, days - 1) }
 }
 
+proof fn detour_takes_time(
+  sea: Sea,
+  stops: Stops,
+  from: Patch,
+  stop: Patch,
+  beach: Beach,
+  days: Int,
+) {
+  require lands(sea, from, beach, days), halt_of(sea, stops, from) == :at(stop)
+  claim sea.downstream(from) is some(next)
+    and days > 1 + next.distance_to(stop) + stop.distance_to(beach.patch)
+  decreases days
+
+  drifts_on(sea, stops, from)
+  if sea.downstream(from) is some(next) {
+    if stops.at(next) {
+      landing_takes_time(sea, next, beach, days - 1)
+    } else {
+      detour_takes_time(sea, stops, next, stop, beach, days - 1)
+    }
+  }
+}
+
+// A cork has the days for the stop that it really comes to.
+proof fn has_days_enough(sketch: Sketch, sea: Sea, from: Patch) {
+  require sketch.allows(sea)
+  claim if halt_of(sea, sketch.stops, from) is :at(stop) and sea.downstream(from) is some(next) {
+    not sketch.is_out_of_days(from, next, stop)
+  }
+
+  if halt_of(sea, sketch.stops, from) is :at(stop)
+      and sketch.fates.at(from) is some(:lands(beach, days)) {
+    detour_takes_time(sea, sketch.stops, from, stop, beach, days)
+  }
+}
+
 spec fn days_toward(sea: Sea, stops: Stops, pen: Pen, side: Direction) -> Int? {
   next = pen.tip.neighbor(side, sea.width)
     else return if pen.halt == :ashore(Beach { patch: pen.tip, side }) { 0 } else { none }
@@ -164,6 +200,7 @@ proof fn best_arrow_is_good(sketch: Sketch, sea: Sea, pen: Pen) {
   best_arrow_is_quickest(sketch, sea, pen)
   if sketch.has_days(pen.tip) {
     bears_its_current(sketch, sea, pen.tip)
+    has_days_enough(sketch, sea, pen.tip)
   } else {
     bears_a_shortcut(sketch, sea, pen, best)
   }
@@ -188,6 +225,7 @@ proof fn current_is_open(sketch: Sketch, sea: Sea, pen: Pen, ends: Halts, from: 
 
   drifts_on(sea, sketch.stops, from)
   bears_its_current(sketch, sea, from)
+  has_days_enough(sketch, sea, from)
   if sea.downstream(from) is some(next) { ends_as_its_halt(sea, sketch.stops, pen.tip) }
 }
 
