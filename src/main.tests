@@ -358,11 +358,18 @@ test "undo stops at a cork that was spent, but not at a free or refused one" wit
   })
 }
 
-test "the welcome and the help list undo directly above chart" with scenarios {
-  lines = "\nundo            take back your last move\nchart, help, quit\n"
+test "the welcome and the help warn that undo stops at a cork, directly above chart"
+    with scenarios {
+  (options, input) = each(
+    ("--seed 1", "help\n"),
+    ("--level bath --seed 77", "pencil A1 e e\nerase all\ncork C2\nundo\nhelp\n"),
+    ("--level bay --seed 5", "pencil A2 e\ncork A1\npencil B2 s\nundo\nundo\n?\n"),
+  )
+  warning = "undo            take back your last move, but not a cork or any move before it"
+  lines = "\n{warning}\nchart, help, quit\n"
   with_tool(() => {
-    expect run_command("--seed 1").stdout.contains(lines)
-    expect answers("--seed 1", "help\n")[0].contains(lines)
+    expect run_command(options).stdout.contains(lines)
+    expect answers(options, input).last()?.contains(lines) == true
   })
 }
 
