@@ -162,6 +162,32 @@ test "the game goes on the same without a move that was taken back, or a line th
   }
 }
 
+test "undo takes back every move, but for those that the help says it won't" (moves: List<Move>) {
+  var game = Game(small_puzzle()), in_reach = List<Text>()
+  promise = help(game.chart).lines().first_where(line => line.starts_with("undo "))
+    else panic("it's listed")
+  for move in moves {
+    if move is :undo { continue }
+    before = copy game.chart
+    _ = respond(edit game, move.line())
+    if game.chart == before { continue }
+
+    command = Text(move.line().cut(' ').0)
+    if promise.contains("not a {command} or any move before it") {
+      in_reach.clear()
+    } else {
+      in_reach.push(command)
+    }
+  }
+
+  for command in reverse in_reach {
+    reply = respond(edit game, "undo") else panic("a command gets an answer")
+    expect reply.text.lines().last() == "Took back your last move: {command}."
+  }
+
+  expect respond(edit game, "undo")?.text.contains("Took back") == false
+}
+
 table Verb | word: Str {
   cork     | "cork"
   pencil   | "pencil"
