@@ -27,7 +27,7 @@ Type one command on each line. The chart needs a terminal that shows UTF-8.
 | `plan A3 B3 e` | Plans to start at A3 and paddle east at B3, and tries that on your own arrows |
 | `check` | Says whether your reports make the plan sure to win, hopeless or a gamble. It's free |
 | `launch` | Commits the duck to the plan, replays the voyage and reveals the currents |
-| `undo` | Takes back your last move, unless it released a cork |
+| `undo` | Takes back your last move, but not a cork or any move before it |
 | `chart`, `help`, `quit` | Show the chart, show the rules, and leave |
 
 Each step from a patch takes a day, including the last one, onto the beach. The duck starts in

@@ -26,7 +26,7 @@ const commands = """
   plan A3 B3 e    launch from A3 and paddle east at B3, but only on paper
   check           ask whether your reports make the plan sure to win
   launch          commit your only duck to the plan
-  undo            take back your last move
+  undo            take back your last move, but not a cork or any move before it
   chart, help, quit
   """
 
