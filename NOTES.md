@@ -1,14 +1,5 @@
 # Notes
 
-## Open questions about the spec
-
-**Should `undo` take back a cork?** The ticket for `undo` makes a released cork a move, and has the
-game go on as if a move that's taken back had never been made. That would return the cork after I've
-read its report, so `cork`, `undo`, `cork`, `undo` would survey the whole sea, against rule 4. Keeping
-the cork spent would break rule 15. So for now, `undo` is refused when my latest move is a cork, and
-the moves before that cork are out of reach too. Two other choices are the owner's to make: to give
-up rule 4, or to have `undo` pass over corks and take back the latest of my other moves.
-
 ## Rules that must always hold
 
 1. A cork's report is the truth: the exact beach and number of days that the hidden currents give,
@@ -32,6 +23,7 @@ up rule 4, or to have `undo` pass over corks and take back the latest of my othe
 14. Neither `check` nor a foretold cork tells me anything that doesn't follow from my reports.
 15. Once I'm told that a move was taken back, the game goes on as if I had never made it.
 16. A line that changes nothing makes no difference to what `undo` takes back.
+17. A quicker answer is the same answer. No search gives up on a hard question, or guesses at it.
 
 A sea *fits* if it gives all of my reports. A patch is *foretold* if a cork from it would give the
 same report in every sea that fits. A *move* is a line, other than `undo`, that changes the chart or
@@ -42,6 +34,7 @@ the line below it, or a pencil mark that ink covers.
 - A cork may start on any patch, and the duck starts in column A.
 - A patch that already has a report takes no second cork. The report is repeated for free.
 - A foretold cork's answer doesn't go on the chart, and asking again gets the same words.
+- Every answer should come well inside two seconds, even on the ocean.
 - A stroke names a patch, and not a day.
 - A plan may have one stroke on each patch. A stroke is spent on the duck's first visit, and is
   wasted if the duck never gets there.
@@ -62,8 +55,8 @@ the line below it, or a pencil mark that ink covers.
   second run spoils only their own game.
 - Ink appears only when a hint is asked for. It covers a pencil mark on the same patch, and the
   player is told once if the two disagree, and again if that hint is taken back and asked for anew.
-- When the latest move is a cork, `undo` is refused with "A cork can't be taken back, and neither can
-  the moves before it." A repeated, foretold or refused cork isn't a move, so it doesn't stop `undo`.
+- A released cork is final, and `undo` stops there, as the help and the welcome warn. A repeated,
+  foretold or refused cork isn't a move, so it doesn't stop `undo`.
 - A plan with the same strokes in another order is a move, since it's spelled differently below the
   chart. So is a new pencil mark under ink.
 - A loss shows one winning plan. Quitting, or the end of input, reveals nothing.
