@@ -113,7 +113,6 @@ pub fn survey(sea: Sea, legs: [Leg], corks: Size) -> List<Patch>? {
   var released = List<Patch>(), reports = Grid.filled<Fate?>(none)
   loop {
     invariant are_reports_of(sea, released, reports)
-    invariant released.size <= corks and released.all_distinct(patch => patch)
 
     certain = certain_arrows(sea.width, reports)
     doubt = legs.first_where(

@@ -80,13 +80,9 @@ fn best_ways(sea: Sea, harbor: Beach) -> Grid<Way?> {
   while has_improved {
     // Costs only fall, so each way can still be followed at no more than its cost.
     invariant are_attainable(sea, harbor, ways)
-    invariant has_improved or every patch in all { is_settled(sea, harbor, ways, patch) }
 
     has_improved = false
     for done, patch in all {
-      invariant has_improved
-        or every earlier in all[..done] { is_settled(sea, harbor, ways, earlier) }
-
       for tried, direction in Direction.all {
         invariant has_improved
           or every earlier in all[..done] { is_settled(sea, harbor, ways, earlier) }

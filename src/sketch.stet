@@ -239,6 +239,7 @@ fn Sketch.draw(self, pen: Pen) -> Sea? {
 
   if @has_choice(pen.tip) and @is_hopeless(pen) { return none }
   for tried, arrow in Direction.all {
+    // Each sea that's still possible has a best arrow that's yet to be tried.
     invariant every sea: Sea {
       if @leads(sea, pen) { Int(@best_arrow(sea, pen)) >= tried }
     }
