@@ -92,15 +92,28 @@ the forced currents to the first patch whose current isn't forced. The advice na
 patch to that one that isn't foretold, with ties going to the first in reading order. It's left out
 if you have no corks left, or every patch is foretold.
 
-Most answers take a few hundredths of a second. The slowest that was found took about 0.4 s, or
-0.6 s on a busy machine. It came from a hunt that varied the corks and plans on the oceans with the
-longest drifts. With `--level ocean --seed 892658`, it's the last of these:
+Most answers take a few thousandths of a second. The slowest that was found takes about 0.3 s on an
+idle AMD EPYC server, and a slower machine may take two or three times as long. With
+`--level ocean --seed 169523`, it's the last of these:
 
+    cork B6
+    cork F6
+    cork C6
+    cork D3
     cork A5
-    cork E6
-    cork C5
-    plan A6 E5 w D3 w E2 w
+    cork B3
+    cork A4
+    cork B4
+    cork C3
+    cork D2
+    plan A6 D6 e D5 n F3 w
     check
+
+It came from hunts that varied the corks and plans on the oceans with the longest drifts, of the
+million that a random game can deal. They weren't exhaustive, so there may be slower answers. After
+a change to a search, hunt again. This fails if an answer takes over half a second:
+
+    stet build slow/hunt.stet -o tmp/hunt && tmp/hunt --time 10m
 
 ## What's proved, and what isn't
 
@@ -178,4 +191,5 @@ that you can play a sea again. That the program prints nothing else is only test
 
 **The tests.** src/model.tests plays generated games on every level beside a plain model of the
 rules, and compares the replay, each chart and the lines below it. Other tests compare `check`'s
-verdict, first doubt and advice with trying every current on a 3 by 3 sea.
+verdict, first doubt and advice with trying every current on a 3 by 3 sea. test/run.sh times
+some hard checks on the ocean.
