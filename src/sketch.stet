@@ -145,7 +145,7 @@ fn Sketch.finish(self) -> Sea? {
 
   var sea = @search.chosen_sea(@fates)
   for patch in all_patches {
-    if @arrows.at(patch) is some(arrow) { sea.currents.set(patch, arrow) }
+    if (@arrows.at(patch) else @tracks.at(patch)) is some(arrow) { sea.currents.set(patch, arrow) }
   }
 
   sea

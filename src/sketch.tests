@@ -63,6 +63,13 @@ test "the reports and halts of a real sea lead to a sea that has them all" (
   }
 }
 
+test "a sea like an example keeps a cork's route where it could join another's" {
+  example = sea_of(">>> >>^ ^^^")
+  reports = reports_of(example, all_at("A1 A2 B2"))
+  found = sea_like(example, reports, stops_at([]), Grid.filled(none)) else panic("the example fits")
+  expect found.currents.at(at(each("A2", "B2"))) == :east
+}
+
 test "a sea like an example keeps its corks' routes, and has the halts of any sea that does" (
   currents: Grid<Direction>,
   seed: u8?,
