@@ -373,6 +373,156 @@ test "the welcome and the help warn that undo stops at a cork, directly above ch
   })
 }
 
+// Plays a game, and returns its answers as one text, without the drawings or blank lines.
+fn transcript(options: Str, input: Str) -> Text {
+  answers(options, input)
+    .flat_map(answer => answer.lines().map(line => Text(line)))
+    .filter(line => not (line.is_blank() or line.starts_with("     ") or line.contains("│")))
+    .join("\n")
+}
+
+test "a plan is tried on the pencil, which makes no difference to the launch" with scenarios {
+  input = "pencil A1 e e\npencil D1 e\nplan A1 C1 e\nplan A1 D4 n\n"
+    + "pencil A2 e w\nplan A2 D4 n\npencil A3 w\nplan A3\nlaunch\n"
+  with_tool(() => {
+    expect transcript("--level bath --seed 77", input) == """
+      6 corks left | 1 paddle stroke | no plan yet
+      6 corks left | 1 paddle stroke | no plan yet
+      By your chart: A1 → B1 → C1 paddle→ D1 → the harbor.
+      That relies on your pencil at A1, B1, D1.
+      Type launch to commit to this plan.
+      By your chart: A1 → B1 → C1, which has no arrow yet.
+      Type launch to commit to this plan.
+      6 corks left | 1 paddle stroke | plan A1 D4 north
+      By your chart: A2 → B2 ← A2 again, forever.
+      That relies on your pencil at A2, B2.
+      The duck wouldn't get to paddle at D4.
+      Type launch to commit to this plan.
+      6 corks left | 1 paddle stroke | plan A2 D4 north
+      By your chart: A3 ← beach #14.
+      That relies on your pencil at A3.
+      Type launch to commit to this plan.
+      Splash! The duck sets out from A3.
+        Day 1: drifts east to B3
+        Day 2: drifts east to C3
+        Day 3: drifts south to C4
+        Day 4: drifts west to B4
+        Day 5: drifts north to B3
+      The duck circles B3, C3, C4, B4 forever, still dreaming. You lose.
+      The true currents, and the duck's track (* marks a stroke):
+      One way to the harbor was: plan A1 C1 east
+      To play this sea again: --level bath --seed 77
+      """
+  })
+}
+
+test "each mistake says what's wanted, and nothing is read after quit" with scenarios {
+  input = "cork\ncork A1 A2\npencil A1\npencil C1 e e e\npencil A1 > ↓ WEST v\n"
+    + "erase A1 E1\nhint A1\nchart\nquit\ncork A1\n"
+  with_tool(() => {
+    expect transcript("--level bath --seed 77", input) == """
+      Give one patch, as in: cork B3
+      Give one patch, as in: cork B3
+      Give a patch and one or more directions, as in: pencil B3 e s
+      That trail reaches a beach before its last arrow.
+      6 corks left | 1 paddle stroke | no plan yet
+      Name a patch from A1 to D4.
+      That isn't a command. Type help to list them.
+      6 corks left | 1 paddle stroke | no plan yet
+      The duck stays in the bath, and dreams on.
+      """
+
+    // The trail that ran ashore drew nothing, and the refused erase rubbed nothing out.
+    chart = answers("--level bath --seed 77", input)[7]
+    expect chart.contains(each("│   →   │   ↓   │       │       │ #5", "│   ↓   │   ←   │       │"))
+  })
+}
+
+test "pasted lines may have commas, odd spaces, invisible characters and CR LF" with scenarios {
+  pasted = "\u{200e}cork\u{a0}C2\r\n , \u{200d}\ncork,c\u{200b}1\nplan\tA1,\u{2003}C1 →\nlaunch\n"
+  with_tool(() => {
+    told = answers("--level bath --seed 77", pasted)
+    expect told == answers("--level bath --seed 77", "cork C2\ncork C1\nplan A1 C1 e\nlaunch\n")
+    expect told[1] == "{settled}\nA cork from C1 would wash up on beach #3 after 1 day."
+    expect told[3].contains("After 6 days, the duck bobs into the harbor of its dreams.")
+  })
+}
+
+test "the same strokes in another order are a move, but the same plan again isn't" with scenarios {
+  options = "--level bay --seed 3"
+  input = "plan A3 C3 n B3 e\nplan A3 B3 e C3 n\nplan A3 B3 e C3 n\nundo\nundo\nundo\n"
+  with_tool(() => {
+    expect answers(options, input)[3..] == [
+      took_back(options, "plan A3 C3 n B3 e\n", "plan"),
+      took_back(options, "", "plan"),
+      nothing_to_undo,
+    ]
+  })
+}
+
+test "a plan that can't win may be launched, and a spent stroke leaves the duck to the current"
+    with scenarios {
+  input = "cork C2\ncork A1\nplan A1 C1 w\ncheck\nlaunch\n"
+  with_tool(() => {
+    expect transcript("--level bath --seed 77", input) == """
+      5 corks left | 1 paddle stroke | no plan yet
+      The cork from C2 washed up on beach #3 after 2 days.
+      4 corks left | 1 paddle stroke | no plan yet
+      The cork from A1 washed up on beach #3 after 5 days.
+      By your chart: A1, which has no arrow yet.
+      Type launch to commit to this plan.
+      Checking: plan A1 C1 west
+      This plan can't win.
+      Splash! The duck sets out from A1.
+        Day 1: drifts east to B1
+        Day 2: drifts south to B2
+        Day 3: drifts east to C2
+        Day 4: drifts north to C1
+        Day 5: paddles west to B1
+        Day 6: drifts south to B2
+        Day 7: drifts east to C2
+        Day 8: drifts north to C1
+        Day 9: drifts north to the shore
+      After 9 days, the duck washes up on beach #3, still dreaming. You lose.
+      The true currents, and the duck's track (* marks a stroke):
+      One way to the harbor was: plan A1 C1 east
+      To play this sea again: --level bath --seed 77
+      """
+  })
+}
+
+test "the largest seed deals a sea, and a plan that's certain may be certain to lose"
+    with scenarios {
+  input = "cork A1\nhint\nplan A1\nlaunch\nhelp\n"
+  with_tool(() => {
+    expect transcript("--level ocean --seed 18446744073709551615", input) == """
+      14 corks left | 3 paddle strokes | no plan yet
+      The cork from A1 washed up on beach #2 after 4 days.
+      14 corks left | 3 paddle strokes | no plan yet
+      Now certain: A1, B1, A2, B2.
+      By your chart: A1 ↓ A2 → B2 ↑ B1 ↑ beach #2.
+      Every current on the way is certain.
+      Type launch to commit to this plan.
+      Splash! The duck sets out from A1.
+        Day 1: drifts south to A2
+        Day 2: drifts east to B2
+        Day 3: drifts north to B1
+        Day 4: drifts north to the shore
+      After 4 days, the duck washes up on beach #2, still dreaming. You lose.
+      The true currents, and the duck's track (* marks a stroke):
+      One way to the harbor was: plan A2 B1 east C1 east F1 south
+      To play this sea again: --level ocean --seed 18446744073709551615
+      """
+  })
+}
+
+test "an unknown level is refused by the option's name" with scenarios {
+  with_tool(() => {
+    run = run_command("--level puddle")
+    expect run.exit_code == 2 and run.stderr.contains("--level")
+  })
+}
+
 test "a bad option is refused" with scenarios {
   arguments = each("--level puddle", "--seed -1", "--seed x", "extra")
   with_tool(() => { expect run_command(arguments).exit_code == 2 })
