@@ -2,8 +2,9 @@
 import cli
 import io
 import ./game { Game }
+import ./help { welcome }
 import ./puzzle { Level, deal }
-import ./session { respond, welcome }
+import ./session { respond }
 
 // A seed that we choose is short enough to pass on to a friend.
 const fresh_seeds = 1_000_000

@@ -1,65 +1,26 @@
-// Turns each line that the player types into a move, and words the answer.
+// Carries out each line that the player types, and chooses its answer.
 import ./advice { check_lines }
 import ./chart { Chart }
 import ./command { Command, Mark, Mistake, parse }
-import ./drawing { draw_chart }
 import ./foretelling { is_foretold }
 import ./game { Game, MoveKind, PastMove, Refusal }
-import ./geometry { Direction, Patch, Width, grids_are_identical, patches }
+import ./geometry { Direction, Patch, grids_are_identical }
+import ./help { help, welcome }
 import ./hints { certain_arrows }
-import ./notation { arrow, beach_label, beach_name, patch_name, plan_command }
+import ./notation { plan_command }
 import ./puzzle { Puzzle }
 import ./rehearsal { rehearse }
 import ./replay { replay }
 import ./sea { Fate, has_fate }
 import ./voyage { is_true_voyage }
+import ./wording {
+  corrections, describe_hint, describe_refusal, ends_with, inked, overview, plan_reminder, predicts,
+  report, tells, undo_answer,
+}
 
 part proofs/secrecy, proofs/undo
 
 pub data Reply { text: Text, is_last: Bool = false }
-
-const commands = """
-  cork B3         release a cork on a patch, and hear where and when it lands
-  pencil B3 e s   pencil in an arrow (n, e, s or w), or a trail of them
-  erase B3 C3     rub out pencil marks, or erase all
-  hint            ink in every arrow that your reports force
-  plan A3 B3 e    launch from A3 and paddle east at B3, but only on paper
-  check           ask whether your reports make the plan sure to win
-  launch          commit your only duck to the plan
-  undo            take back your last move, but not a cork or any move before it
-  chart, help, quit
-  """
-
-const legend = """
-  On the chart, → is pencil and [→] is certain. "#6 3d" means that a cork from
-  that patch landed on beach #6 after 3 days.
-  """
-
-pub fn welcome(chart: Chart) -> Text {
-  "THE BATH DUCK'S CHART\n\n{help(chart)}\n\n{overview(chart)}"
-}
-
-fn help(chart: Chart) -> Text {
-  """
-    A bath duck dreams of the harbor at {beach_name(chart.harbor, chart.level.width)}, but its chart is blank.
-    Each patch of water has one fixed current: north, east, south or west. It moves
-    whatever floats there one patch a day. The move onto a beach takes a day too.
-
-    You have {corks_left(chart)} with which to work out the currents. Then the duck starts
-    in column A, with {strokes(chart)}. A stroke moves it one patch in any
-    direction, in place of that day's drift.
-
-    {commands}
-
-    {legend}
-    """
-}
-
-fn corks_left(chart: Chart) -> Text { chart.corks_left().with_noun("cork", "corks") }
-
-fn strokes(chart: Chart) -> Text {
-  chart.level.strokes.with_noun("paddle stroke", "paddle strokes")
-}
 
 // The rules don't allow the command just now.
 spec fn is_refused(game: Game, command: Command) -> Bool {
@@ -308,104 +269,4 @@ fn erase(edit game: Game, places: [Patch]) {
   }
 
   for patch in places { game.pencil(patch, none) }
-}
-
-fn overview(chart: Chart) -> Text {
-  course = chart.plan.map(plan => plan_command(plan)) else "no plan yet"
-  "{draw_chart(chart)}\n\n{corks_left(chart)} left | {strokes(chart)} | {course}"
-}
-
-// The text ends by telling this fate, and calls the beach by the label that's drawn beside it.
-spec fn tells(text: [u8], fate: Fate, width: Width) -> Bool {
-  words: [u8] = match fate {
-    :lands(beach, days) => " on beach "
-      + beach_label(beach, width)
-      + " after "
-      + decimal_with_commas(days)
-      + if days == 1 { " day." } else { " days." }
-    :circles => " circles forever."
-  }
-
-  ends_with(text, words)
-}
-
-spec fn predicts(text: [u8], fate: Fate, width: Width) -> Bool {
-  if fate is :circles {
-    ends_with(text, " would circle forever.")
-  } else {
-    tells(text, fate, width)
-  }
-}
-
-spec fn ends_with(text: [u8], end: [u8]) -> Bool { appears_at(text, end, text.size - end.size) }
-
-fn report(patch: Patch, fate: Fate, width: Width) -> Text {
-  claim tells(result, fate, width)
-
-  match fate {
-    :lands(beach, days) => "The cork from {patch_name(patch)} washed up on beach {beach_name(beach, width)} after {days.with_noun("day", "days")}."
-    :circles => "The cork from {patch_name(patch)} circles forever."
-  }
-}
-
-fn foretold_report(patch: Patch, fate: Fate, width: Width) -> Text {
-  claim predicts(result, fate, width)
-
-  match fate {
-    :lands(beach, days) => "A cork from {patch_name(patch)} would wash up on beach {beach_name(beach, width)} after {days.with_noun("day", "days")}."
-    :circles => "A cork from {patch_name(patch)} would circle forever."
-  }
-}
-
-fn undo_answer(chart: Chart, kind: MoveKind) -> Text {
-  "{overview(chart)}\nTook back your last move: {kind}."
-}
-
-fn inked(chart: Chart) -> List<Patch> {
-  patches(chart.level.width).filter(patch => chart.ink.at(patch) is not none)
-}
-
-fn describe_hint(news: [Patch]) -> Text {
-  if news.is_empty() { return "Your reports force no new arrows." }
-  "Now certain: {news.map(patch => patch_name(patch)).join(", ")}."
-}
-
-// Returns a line for each of these patches whose pencil mark disagrees with the ink that covers it.
-fn corrections(chart: Chart, places: [Patch]) -> Text {
-  var lines = ""
-  for patch in Set.of(places) {
-    if chart.ink.at(patch) is some(certain)
-        and chart.pencil.at(patch) is some(guess)
-        and guess != certain {
-      lines.add(
-        "\nYou penciled {arrow(guess)} at {patch_name(patch)}, but it's certainly {arrow(certain)}."
-      )
-    }
-  }
-
-  lines
-}
-
-fn describe_refusal(chart: Chart, reason: Refusal) -> Text {
-  claim if reason is :already_released(_, fate) { tells(result, fate, chart.level.width) }
-  claim if reason is :foretold(_, fate) { predicts(result, fate, chart.level.width) }
-
-  match reason {
-    :no_corks_left => "You have no corks left. Make a plan, and launch."
-    :already_released(patch, fate) =>
-      "You tried that patch, so keep your cork. {report(patch, fate, chart.level.width)}"
-    :foretold(patch, fate) => "Your reports already settle that, so no cork is spent.\n{foretold_report(patch, fate, chart.level.width)}"
-    :not_a_launch_point => "The duck has to start on the west coast, in column A."
-    :too_many_strokes => "The duck has only {strokes(chart)}."
-    :two_strokes_at(patch) => "Give {patch_name(patch)} only one stroke."
-    :no_plan => "The duck needs a plan first, as in: plan A3 B3 e"
-    :nothing_to_undo => "There's nothing to undo."
-    :cork_is_final => "A cork can't be taken back, and neither can the moves before it."
-  }
-}
-
-// Returns a line that names the plan, if there is one. Any refused line may have been meant to
-// replace it.
-fn plan_reminder(chart: Chart) -> Text {
-  chart.plan.map(plan => "\nYour plan is still: {plan_command(plan)}") else ""
 }

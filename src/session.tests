@@ -1,5 +1,6 @@
 import unicode
-import ./geometry { Beach, Grid }
+import ./geometry { Beach, Grid, patches }
+import ./notation { patch_name }
 import ./puzzle { Level, deal }
 import ./samples { Move, sea_of, small_puzzle }
 import ./sea { Sea }
