@@ -61,10 +61,13 @@ pub spec fn may_return_to(level: Level, reports: Fates, markings: Markings) -> B
   }
 }
 
+// Where a cork's report comes from. Only a released cork is spent.
+pub type Source = released | repeated | foretold
+
+pub data Report { source: Source, fate: Fate }
+
 pub type Refusal =
   | no_corks_left
-  | already_released(Patch, Fate)
-  | foretold(Patch, Fate)
   | not_a_launch_point
   | too_many_strokes
   | two_strokes_at(Patch)
@@ -90,32 +93,27 @@ pub fn Game.new(puzzle: Puzzle) -> Game {
   Game { puzzle, chart: Chart { level: puzzle.level, harbor: puzzle.harbor } }
 }
 
-pub fn Game.release_cork(edit self, patch: Patch) -> Fate {
+// Reports on a cork from this patch, and releases one only if the reports don't already settle it.
+pub fn Game.try_cork(edit self, patch: Patch) -> Report {
   require patch.is_within(@chart.level.width)
-  claim fails
-    == (is_foretold(@chart.level.width, (old @chart).reports, patch)
-      or (old @chart).corks.size == @chart.level.corks)
-  claim if fails { identical(self, old self) }
-  claim if fails :already_released(named, fate) {
-    named == patch and has_fate(@puzzle.sea, patch, fate)
-  }
 
-  // A report that's already settled is told for free, even with no corks left, and is the true one.
-  claim if is_foretold(@chart.level.width, (old @chart).reports, patch) {
-    fails :already_released(_, _) or fails :foretold(_, _)
-  }
-
-  claim if fails :foretold(named, fate) {
-    named == patch
-      and foretells(@chart.level.width, @chart.reports, patch, fate)
-      and has_fate(@puzzle.sea, patch, fate)
-  }
-
+  // A report that's already settled is told for free, even with no corks left.
+  spec is_free = is_foretold((old @chart).level.width, (old @chart).reports, patch)
+  claim fails == (not is_free and (old @chart).corks.size == @chart.level.corks)
+  claim if fails or is_free { identical(self, old self) }
   claim if succeeds {
-    has_fate(@puzzle.sea, patch, result)
-      and @chart.reports.at(patch) == result
-      and @chart.corks == old @chart.corks + [patch]
-      and @past.is_empty()
+    has_fate(@puzzle.sea, patch, result.fate)
+      and (result.source is :released) == not is_free
+      and (result.source is :repeated) == (old @chart).corks.has(patch)
+  }
+
+  claim if succeeds and is_free {
+    foretells(@chart.level.width, @chart.reports, patch, result.fate)
+  }
+
+  claim if succeeds and result.source is not :foretold { @chart.reports.at(patch) == result.fate }
+  claim if succeeds and not is_free {
+    @chart.corks == old @chart.corks + [patch] and @past.is_empty()
   }
 
   // The other reports, the ink, the pencil marks and the plan stay as they were.
@@ -124,9 +122,9 @@ pub fn Game.release_cork(edit self, patch: Patch) -> Fate {
     other == patch or @chart.reports.at(other) == (old @chart).reports.at(other)
   }
 
-  if @chart.reports.at(patch) is some(known) { fail Refusal.already_released(patch, known) }
-  if foretold_fate(@chart.level.width, @chart.reports, patch) is some(settled) {
-    fail Refusal.foretold(patch, settled)
+  if @chart.reports.at(patch) is some(fate) { return Report { source: :repeated, fate } }
+  if foretold_fate(@chart.level.width, @chart.reports, patch) is some(fate) {
+    return Report { source: :foretold, fate }
   }
 
   if @chart.corks_left() == 0 { fail Refusal.no_corks_left }
@@ -137,7 +135,7 @@ pub fn Game.release_cork(edit self, patch: Patch) -> Fate {
 
   // A report can't be unread, so going back past here would be a way to get more corks.
   @past.clear()
-  fate
+  Report { source: :released, fate }
 }
 
 // Inks in the arrows that the reports force, whatever has been penciled.

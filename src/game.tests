@@ -5,13 +5,14 @@ import ./voyage { Stroke }
 
 test "corks run out, and a repeated one is free" {
   var game = Game(small_puzzle())
-  expect game.release_cork(at("A3")) == :lands(beach("B4", :south), 3)
-  expect game.release_cork(at("A3")) fails :already_released(_, _)
+  fate = Fate.lands(beach("B4", :south), 3)
+  expect game.try_cork(at("A3")) == Report { source: :released, fate }
+  expect game.try_cork(at("A3")) == Report { source: :repeated, fate }
   expect game.chart.corks_left() == 5
 
-  for name in ["A1", "B1", "C1", "D1", "D4"] { _ = game.release_cork(at(name)) }
-  expect game.release_cork(at("A4")) fails :no_corks_left
-  expect game.release_cork(at("A2")) fails :foretold(_, _)
+  for name in ["A1", "B1", "C1", "D1", "D4"] { expect game.try_cork(at(name)).source == :released }
+  expect game.try_cork(at("A4")) fails :no_corks_left
+  expect game.try_cork(at("A2")).source == :foretold
 }
 
 test "the right corks make a win certain, even if some of them are foretold" {
@@ -19,10 +20,7 @@ test "the right corks make a win certain, even if some of them are foretold" {
   legs = sail(puzzle.sea, puzzle.solution).legs
   var game = Game(puzzle)
   corks = survey(puzzle.sea, legs, puzzle.level.corks) else panic("no survey")
-  for patch in corks {
-    _ = game.release_cork(patch) catch reason { expect reason is :foretold(_, _) }
-  }
-
+  for patch in corks { expect game.try_cork(patch).source is :released | :foretold }
   game.hint()
   expect rehearsal_lines(game.chart, puzzle.solution).has(all_certain)
 }
@@ -48,7 +46,8 @@ test "only the harbor wins" {
 test "pencil marks change no report, hint or voyage" (marks: [Direction?; 16]) {
   var game = Game(small_puzzle())
   for i, patch in patches(4) { game.pencil(patch, marks[i]) }
-  expect game.release_cork(at("D4")) == :lands(beach("D2", :east), 3)
+  expect game.try_cork(at("D4"))
+    == Report { source: :released, fate: :lands(beach("D2", :east), 3) }
   game.hint()
   expect arrows_picture(game.chart.ink, 4) == ".... ...> ...^ ...^"
   game.set_plan(small_puzzle().solution)
@@ -76,7 +75,7 @@ test "undo never gives back a cork, even by way of an earlier move" {
   blank = game.chart.markings()
   game.pencil(at("A1"), :east)
   game.remember(:pencil, blank)
-  _ = game.release_cork(at("A3"))
+  expect game.try_cork(at("A3")).source == :released
 
   for _ in 0..2 { expect game.undo() fails :cork_is_final }
   expect game.chart.corks_left() == 5 and game.chart.pencil.at(at("A1")) == :east

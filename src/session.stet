@@ -15,19 +15,23 @@ import ./sea { Fate, has_fate }
 import ./voyage { is_true_voyage }
 import ./wording {
   corrections, describe_hint, describe_refusal, ends_with, inked, overview, plan_reminder, predicts,
-  report, tells, undo_answer,
+  describe_cork, tells, undo_answer,
 }
 
 part proofs/secrecy, proofs/undo
 
 pub data Reply { text: Text, is_last: Bool = false }
 
+// The reports already settle what a cork from this patch would do. They always do if it has one.
+spec fn is_free(chart: Chart, patch: Patch) -> Bool {
+  is_foretold(chart.level.width, chart.reports, patch)
+}
+
 // The rules don't allow the command just now.
 spec fn is_refused(game: Game, command: Command) -> Bool {
   chart = game.chart
   match command {
-    :cork(patch) =>
-      is_foretold(chart.level.width, chart.reports, patch) or chart.corks.size == chart.level.corks
+    :cork(patch) => chart.corks.size == chart.level.corks and not is_free(chart, patch)
     :plan(plan) => not chart.level.allows(plan)
     :check | :launch => chart.plan is none
     :undo => game.past.is_empty()
@@ -40,6 +44,7 @@ spec fn keeps_to_its_part(game: Game, command: Command, after: Chart) -> Bool {
   before = game.chart
   if is_refused(game, command) { return identical(after, before) }
   match command {
+    :cork(patch) if is_free(before, patch) => identical(after, before)
     :cork(patch) => after.corks == before.corks + [patch]
       and identical(after, Chart { ..before, corks: after.corks, reports: after.reports })
       and every other: Patch {
@@ -64,6 +69,7 @@ spec fn keeps_to_its_part(game: Game, command: Command, after: Chart) -> Bool {
 spec fn keeps_history(before: Game, command: Command, after: Game) -> Bool {
   if is_refused(before, command) { return identical(after.past, before.past) }
   match command {
+    :cork(patch) if is_free(before.chart, patch) => identical(after.past, before.past)
     :cork(_) => after.past.is_empty()
     :pencil(_) => remembers(before, :pencil, after)
     :erase(_) => remembers(before, :erase, after)
@@ -117,7 +123,8 @@ pub fn respond(edit game: Game, line: Str) -> Reply? {
 
   // A cork's true fate is told when it's released, and again if the player asks for it again.
   claim if parse(line, game.chart.level.width) returns some(:cork(patch))
-      and ((old game.chart).corks.has(patch) or not is_refused(old game, :cork(patch))) {
+      and not is_refused(old game, :cork(patch))
+      and ((old game.chart).corks.has(patch) or not is_free(old game.chart, patch)) {
     game.chart.reports.at(patch) is some(fate)
       and has_fate(game.hidden().sea, patch, fate)
       and result is some(reply)
@@ -134,13 +141,9 @@ pub fn respond(edit game: Game, line: Str) -> Reply? {
     }
   }
 
-  // The answer to a line that's refused or isn't understood ends with the plan that stands, unless
-  // it repeats or foretells a cork's report.
+  // The answer to a line that's refused or isn't understood ends with the plan that stands.
   spec is_turned_down = if parse(line, (old game).chart.level.width) returns parsed {
-    parsed is some(command)
-      and is_refused(old game, command)
-      and not (command is :cork(patch)
-        and is_foretold((old game).chart.level.width, (old game.chart).reports, patch))
+    parsed is some(command) and is_refused(old game, command)
   } else {
     true
   }
@@ -167,9 +170,7 @@ pub fn respond(edit game: Game, line: Str) -> Reply? {
   }
 
   perform(edit game, try command) catch reason {
-    text = describe_refusal(game.chart, reason)
-    if reason is :already_released(_, _) | :foretold(_, _) { return Reply { text } }
-    Reply { text: text + plan_reminder(game.chart) }
+    Reply { text: describe_refusal(game.chart, reason) + plan_reminder(game.chart) }
   }
 }
 
@@ -179,25 +180,6 @@ fn perform(edit game: Game, command: Command) -> Reply {
   claim keeps_to_its_part(old game, command, game.chart)
   claim keeps_history(old game, command, game)
 
-  // What's told of a cork, or repeated in its refusal, is the report on the chart.
-  claim if succeeds and command is :cork(patch) {
-    game.chart.reports.at(patch) is some(fate) and tells(result.text, fate, game.chart.level.width)
-  }
-
-  claim if command is :cork(patch) and (old game.chart).corks.has(patch) {
-    fails :already_released(_, fate) and game.chart.reports.at(patch) == fate
-  }
-
-  claim if command is :cork(patch)
-      and not (old game.chart).corks.has(patch)
-      and is_foretold(game.chart.level.width, (old game.chart).reports, patch) {
-    fails :foretold(_, fate) and has_fate(game.hidden().sea, patch, fate)
-  }
-
-  claim if fails :already_released(_, _) or fails :foretold(_, _) {
-    command is :cork(patch) and is_foretold(game.chart.level.width, game.chart.reports, patch)
-  }
-
   // The plan that's rehearsed is the one that was set.
   claim if succeeds and command is :plan(plan) {
     result.text.starts_with(rehearse(game.chart, plan))
@@ -206,8 +188,8 @@ fn perform(edit game: Game, command: Command) -> Reply {
   markings = game.chart.markings()
   match command {
     :cork(patch) => {
-      fate = game.release_cork(patch)
-      Reply { text: "{overview(game.chart)}\n{report(patch, fate, game.chart.level.width)}" }
+      report = game.try_cork(patch)
+      Reply { text: describe_cork(game.chart, patch, report) }
     }
     :pencil(marks) => {
       pencil_in(edit game, marks)

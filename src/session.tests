@@ -98,8 +98,8 @@ fn cork_counts(text: Str) -> List<Int> {
 fn releasable_corks(take game: Game) -> Int {
   var released = 0
   for patch in patches(game.chart.level.width) {
-    _ = game.release_cork(patch) catch _ { continue }
-    released += 1
+    report = game.try_cork(patch) catch :no_corks_left { continue }
+    if report.source is :released { released += 1 }
   }
 
   released

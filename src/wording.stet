@@ -1,7 +1,7 @@
 // Words the replies. Nothing here is given the hidden sea.
 import ./chart { Chart }
 import ./drawing { draw_chart }
-import ./game { MoveKind, Refusal }
+import ./game { MoveKind, Refusal, Report }
 import ./geometry { Patch, Width, patches }
 import ./notation { arrow, beach_label, beach_name, patch_name, plan_command }
 import ./sea { Fate }
@@ -41,22 +41,31 @@ pub spec fn predicts(text: [u8], fate: Fate, width: Width) -> Bool {
 
 pub spec fn ends_with(text: [u8], end: [u8]) -> Bool { appears_at(text, end, text.size - end.size) }
 
-pub fn report(patch: Patch, fate: Fate, width: Width) -> Text {
-  claim tells(result, fate, width)
-
-  match fate {
-    :lands(beach, days) => "The cork from {patch_name(patch)} washed up on beach {beach_name(beach, width)} after {days.with_noun("day", "days")}."
-    :circles => "The cork from {patch_name(patch)} circles forever."
+pub fn describe_cork(chart: Chart, patch: Patch, report: Report) -> Text {
+  claim if report.source is :foretold {
+    predicts(result, report.fate, chart.level.width)
+  } else {
+    tells(result, report.fate, chart.level.width)
   }
-}
 
-fn foretold_report(patch: Patch, fate: Fate, width: Width) -> Text {
-  claim predicts(result, fate, width)
-
-  match fate {
-    :lands(beach, days) => "A cork from {patch_name(patch)} would wash up on beach {beach_name(beach, width)} after {days.with_noun("day", "days")}."
-    :circles => "A cork from {patch_name(patch)} would circle forever."
+  opening: Text = match report.source {
+    :released => "{overview(chart)}\n"
+    :repeated => "You tried that patch, so keep your cork. "
+    :foretold => "Your reports already settle that, so no cork is spent.\n"
   }
+
+  (cork, washes_up, circles) = if report.source is :foretold {
+    ("A cork", "would wash up", "would circle")
+  } else {
+    ("The cork", "washed up", "circles")
+  }
+
+  ending: Text = match report.fate {
+    :lands(beach, days) => "{washes_up} on beach {beach_name(beach, chart.level.width)} after {days.with_noun("day", "days")}."
+    :circles => "{circles} forever."
+  }
+
+  "{opening}{cork} from {patch_name(patch)} {ending}"
 }
 
 pub fn undo_answer(chart: Chart, kind: MoveKind) -> Text {
@@ -89,14 +98,8 @@ pub fn corrections(chart: Chart, places: [Patch]) -> Text {
 }
 
 pub fn describe_refusal(chart: Chart, reason: Refusal) -> Text {
-  claim if reason is :already_released(_, fate) { tells(result, fate, chart.level.width) }
-  claim if reason is :foretold(_, fate) { predicts(result, fate, chart.level.width) }
-
   match reason {
     :no_corks_left => "You have no corks left. Make a plan, and launch."
-    :already_released(patch, fate) =>
-      "You tried that patch, so keep your cork. {report(patch, fate, chart.level.width)}"
-    :foretold(patch, fate) => "Your reports already settle that, so no cork is spent.\n{foretold_report(patch, fate, chart.level.width)}"
     :not_a_launch_point => "The duck has to start on the west coast, in column A."
     :too_many_strokes => "The duck has only {strokes(chart)}."
     :two_strokes_at(patch) => "Give {patch_name(patch)} only one stroke."
