@@ -20,13 +20,16 @@ pub fn Chart.corks_left(self) -> Int { @level.corks - @corks.size }
 // Ink covers a pencil mark on the same patch.
 pub fn Chart.arrow_at(self, patch: Patch) -> Direction? { @ink.at(patch) else @pencil.at(patch) }
 
+// An arrow to pencil in.
+pub data Mark { patch: Patch, arrow: Direction }
+
 // The parts of a chart that a player can take back. Corks and their reports aren't among them.
 pub data Markings { ink: Grid<Direction?>, pencil: Grid<Direction?>, plan: Plan? }
 
 pub fn Chart.markings(self) -> Markings { Markings { ink: @ink, pencil: @pencil, plan: @plan } }
 
-pub fn Chart.restore(edit self, markings: Markings) {
+pub fn Chart.set_markings(edit self, take markings: Markings) {
   @ink = markings.ink
   @pencil = markings.pencil
-  @plan = markings.plan
+  @plan = take markings.plan
 }

@@ -1,10 +1,9 @@
 // Reads a line that the player typed.
 import unicode
+import ./chart { Mark }
 import ./geometry { Direction, Patch, Width, patches }
 import ./notation { parse_direction, parse_patch, patch_name }
 import ./voyage { Plan, Stroke }
-
-pub data Mark { patch: Patch, arrow: Direction }
 
 pub type Command =
   | cork(Patch)

@@ -1,6 +1,6 @@
 // A game in progress. Only this module sees the hidden sea, until the duck is launched.
 import ./advice { cannot_win, check_lines, sure_to_win }
-import ./chart { Chart, Markings }
+import ./chart { Chart, Mark, Markings }
 import ./foretelling { foretells, foretold_fate, is_foretold }
 import ./geometry { Direction, Patch }
 import ./hints { Fates, certain_arrows, fits, is_forced }
@@ -35,14 +35,9 @@ pub type Game {
     if @chart.ink.at(patch) is some(arrow) { arrow == @puzzle.sea.currents.at(patch) }
   }
 
-  // Whichever move put it there, ink shows only what the reports force.
-  claim every patch: Patch {
-    if @chart.ink.at(patch) is some(arrow) {
-      is_forced(@chart.level.width, @chart.reports, patch, arrow)
-    }
-  }
-
-  claim if @chart.plan is some(plan) { @chart.level.allows(plan) }
+  // The chart keeps to the rules, and so does each one that undo could bring back.
+  claim are_lawful(@chart.level, @chart.reports, @chart.markings())
+  claim every move in @past { are_lawful(@chart.level, @chart.reports, move.before) }
 
   // A cork that's spent stays spent, and its report stays on the chart.
   claim every method { @chart.corks.size >= (old @chart).corks.size }
@@ -52,10 +47,8 @@ pub type Game {
     }
   }
 
-  claim every move in @past { may_return_to(@chart.level, @chart.reports, move.before) }
-
 // The markings have no ink but what the reports force, and no plan that the level forbids.
-pub spec fn may_return_to(level: Level, reports: Fates, markings: Markings) -> Bool {
+spec fn are_lawful(level: Level, reports: Fates, markings: Markings) -> Bool {
   (if markings.plan is some(plan) { level.allows(plan) }) and every patch: Patch {
     if markings.ink.at(patch) is some(arrow) { is_forced(level.width, reports, patch, arrow) }
   }
@@ -138,14 +131,26 @@ pub fn Game.try_cork(edit self, patch: Patch) -> Report {
   Report { source: :released, fate }
 }
 
+// The past has gained this one move, unless the chart is unchanged.
+pub spec fn remembers(before: Game, kind: MoveKind, after: Game) -> Bool {
+  if after.chart == before.chart { return identical(after.past, before.past) }
+  identical(after.past, before.past + [PastMove { kind, before: before.chart.markings() }])
+}
+
+// Every move that can be taken back is made here, so that undo knows of it.
+fn Game.make_move(edit self, kind: MoveKind, take after: Markings) {
+  proved require are_lawful(@chart.level, @chart.reports, after)
+  claim remembers(old self, kind, self)
+
+  before = @chart.markings()
+  if after == before { return }
+  @past.push(PastMove { kind, before })
+  @chart.set_markings(after)
+}
+
 // Inks in the arrows that the reports force, whatever has been penciled.
 pub fn Game.hint(edit self) {
-  claim every patch: Patch {
-    if @chart.ink.at(patch) is some(arrow) {
-      is_forced(@chart.level.width, @chart.reports, patch, arrow)
-    }
-  }
-
+  // It misses none.
   claim every patch: Patch {
     if patch.is_within(@chart.level.width) and @chart.ink.at(patch) is none {
       not is_forced(@chart.level.width, @chart.reports, patch, @puzzle.sea.currents.at(patch))
@@ -153,28 +158,56 @@ pub fn Game.hint(edit self) {
   }
 
   claim identical(@chart, Chart { ..old @chart, ink: @chart.ink })
+  claim remembers(old self, :hint, self)
 
-  @chart.ink = certain_arrows(@chart.level.width, @chart.reports)
+  ink = certain_arrows(@chart.level.width, @chart.reports)
+  @make_move(:hint, Markings { ..@chart.markings(), ink })
 }
 
-// Pencils in an arrow, or with none, erases one.
-pub fn Game.pencil(edit self, patch: Patch, arrow: Direction?) {
+// If a trail crosses itself, the later arrow stays.
+pub spec fn penciled_at(chart: Chart, marks: [Mark], patch: Patch) -> Direction? {
+  last = marks.last() else return chart.pencil.at(patch)
+  if last.patch == patch { last.arrow } else { penciled_at(chart, marks[..marks.size - 1], patch) }
+}
+
+pub fn Game.pencil(edit self, marks: [Mark]) {
   claim identical(@chart, Chart { ..old @chart, pencil: @chart.pencil })
-  claim @chart.pencil.at(patch) == arrow
-  claim every other: Patch {
-    other == patch or @chart.pencil.at(other) == (old @chart).pencil.at(other)
+  claim every patch: Patch {
+    @chart.pencil.at(patch) == penciled_at(old @chart, marks, patch)
   }
 
-  @chart.pencil.set(patch, arrow)
+  claim remembers(old self, :pencil, self)
+
+  var after = @chart.markings()
+  for mark in marks { after.pencil.set(mark.patch, mark.arrow) }
+  @make_move(:pencil, after)
+}
+
+pub spec fn erased_at(chart: Chart, places: [Patch], patch: Patch) -> Direction? {
+  if places.has(patch) { none } else { chart.pencil.at(patch) }
+}
+
+pub fn Game.erase(edit self, places: [Patch]) {
+  claim identical(@chart, Chart { ..old @chart, pencil: @chart.pencil })
+  claim every patch: Patch {
+    @chart.pencil.at(patch) == erased_at(old @chart, places, patch)
+  }
+
+  claim remembers(old self, :erase, self)
+
+  var after = @chart.markings()
+  for patch in places { after.pencil.set(patch, none) }
+  @make_move(:erase, after)
 }
 
 pub fn Game.set_plan(edit self, plan: Plan) {
   claim succeeds == @chart.level.allows(plan)
   claim if fails { identical(self, old self) }
   claim if succeeds { identical(@chart, Chart { ..old @chart, plan }) }
+  claim remembers(old self, :plan, self)
 
   if plan_refusal(@chart.level, plan) is some(reason) { fail reason }
-  @chart.plan = plan
+  @make_move(:plan, Markings { ink: @chart.ink, pencil: @chart.pencil, plan })
 }
 
 fn plan_refusal(level: Level, plan: Plan) -> Refusal? {
@@ -200,13 +233,6 @@ fn plan_refusal(level: Level, plan: Plan) -> Refusal? {
   none
 }
 
-// Lets `undo` go back to the markings from before a command, unless it changed nothing.
-pub fn Game.remember(edit self, kind: MoveKind, take before: Markings) {
-  proved require may_return_to(@chart.level, @chart.reports, before)
-
-  if before != @chart.markings() { @past.push(PastMove { kind, before }) }
-}
-
 pub fn Game.undo(edit self) -> MoveKind {
   claim fails == (old @past).is_empty()
   claim if fails { identical(self, old self) }
@@ -215,7 +241,7 @@ pub fn Game.undo(edit self) -> MoveKind {
     fail if @chart.corks.is_empty() { Refusal.nothing_to_undo } else { Refusal.cork_is_final }
   }
 
-  @chart.restore(latest.before)
+  @chart.set_markings(take latest.before)
   latest.kind
 }
 

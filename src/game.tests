@@ -45,7 +45,10 @@ test "only the harbor wins" {
 
 test "pencil marks change no report, hint or voyage" (marks: [Direction?; 16]) {
   var game = Game(small_puzzle())
-  for i, patch in patches(4) { game.pencil(patch, marks[i]) }
+  for i, patch in patches(4) {
+    if marks[i] is some(arrow) { game.pencil([Mark { patch, arrow }]) } else { game.erase([patch]) }
+  }
+
   expect game.try_cork(at("D4"))
     == Report { source: :released, fate: :lands(beach("D2", :east), 3) }
   game.hint()
@@ -57,13 +60,10 @@ test "pencil marks change no report, hint or voyage" (marks: [Direction?; 16]) {
 test "undo takes back each change in turn, and passes over a command that made none" {
   var game = Game(small_puzzle())
   blank = game.chart.markings()
-  game.pencil(at("A1"), :east)
-  game.remember(:pencil, blank)
+  game.pencil([Mark { patch: at("A1"), arrow: :east }])
   penciled = game.chart.markings()
   game.hint()
-  game.remember(:hint, penciled)
   game.set_plan(small_puzzle().solution)
-  game.remember(:plan, penciled)
 
   expect game.undo() == :plan and game.chart.markings() == penciled
   expect game.undo() == :pencil and game.chart.markings() == blank
@@ -72,9 +72,7 @@ test "undo takes back each change in turn, and passes over a command that made n
 
 test "undo never gives back a cork, even by way of an earlier move" {
   var game = Game(small_puzzle())
-  blank = game.chart.markings()
-  game.pencil(at("A1"), :east)
-  game.remember(:pencil, blank)
+  game.pencil([Mark { patch: at("A1"), arrow: :east }])
   expect game.try_cork(at("A3")).source == :released
 
   for _ in 0..2 { expect game.undo() fails :cork_is_final }

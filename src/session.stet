@@ -1,9 +1,9 @@
 // Carries out each line that the player types, and chooses its answer.
 import ./advice { check_lines }
 import ./chart { Chart }
-import ./command { Command, Mark, Mistake, parse }
+import ./command { Command, Mistake, parse }
 import ./foretelling { is_foretold }
-import ./game { Game, MoveKind, PastMove, Refusal }
+import ./game { Game, MoveKind, Refusal, erased_at, penciled_at, remembers }
 import ./geometry { Direction, Patch, grids_are_identical }
 import ./help { help, welcome }
 import ./hints { certain_arrows }
@@ -53,9 +53,7 @@ spec fn keeps_to_its_part(game: Game, command: Command, after: Chart) -> Bool {
     :pencil(marks) => identical(after, Chart { ..before, pencil: after.pencil })
       and every patch: Patch { after.pencil.at(patch) == penciled_at(before, marks, patch) }
     :erase(places) => identical(after, Chart { ..before, pencil: after.pencil })
-      and every patch: Patch {
-        after.pencil.at(patch) == if places.has(patch) { none } else { before.pencil.at(patch) }
-      }
+      and every patch: Patch { after.pencil.at(patch) == erased_at(before, places, patch) }
     :hint => identical(after, Chart { ..before, ink: after.ink })
     :plan(plan) => identical(after, Chart { ..before, plan })
     :undo =>
@@ -79,11 +77,6 @@ spec fn keeps_history(before: Game, command: Command, after: Game) -> Bool {
       and identical(after.chart.markings(), before.past[before.past.size - 1].before)
     :check | :launch | :chart | :help | :quit => identical(after.past, before.past)
   }
-}
-
-spec fn remembers(before: Game, kind: MoveKind, after: Game) -> Bool {
-  if after.chart == before.chart { return identical(after.past, before.past) }
-  identical(after.past, before.past + [PastMove { kind, before: before.chart.markings() }])
 }
 
 pub fn respond(edit game: Game, line: Str) -> Reply? {
@@ -185,32 +178,27 @@ fn perform(edit game: Game, command: Command) -> Reply {
     result.text.starts_with(rehearse(game.chart, plan))
   }
 
-  markings = game.chart.markings()
   match command {
     :cork(patch) => {
       report = game.try_cork(patch)
       Reply { text: describe_cork(game.chart, patch, report) }
     }
     :pencil(marks) => {
-      pencil_in(edit game, marks)
-      game.remember(:pencil, markings)
+      game.pencil(marks)
       Reply { text: overview(game.chart) + corrections(game.chart, marks.map(mark => mark.patch)) }
     }
     :erase(places) => {
-      erase(edit game, places)
-      game.remember(:erase, markings)
+      game.erase(places)
       Reply { text: overview(game.chart) }
     }
     :hint => {
       before = inked(game.chart)
       game.hint()
-      game.remember(:hint, markings)
       news = inked(game.chart).filter(patch => not before.has(patch))
       Reply { text: "{overview(game.chart)}\n{describe_hint(news)}{corrections(game.chart, news)}" }
     }
     :plan(plan) => {
       game.set_plan(plan)
-      game.remember(:plan, markings)
       Reply { text: "{rehearse(game.chart, plan)}\nType launch to commit to this plan." }
     }
     :check => {
@@ -226,29 +214,4 @@ fn perform(edit game: Game, command: Command) -> Reply {
     :help => Reply { text: help(game.chart) }
     :quit => Reply { text: "The duck stays in the bath, and dreams on.", is_last: true }
   }
-}
-
-// If a trail crosses itself, the later arrow stays.
-fn pencil_in(edit game: Game, marks: [Mark]) {
-  claim identical(game.chart, Chart { ..old game.chart, pencil: game.chart.pencil })
-  claim every patch: Patch {
-    game.chart.pencil.at(patch) == penciled_at(old game.chart, marks, patch)
-  }
-
-  for mark in marks { game.pencil(mark.patch, mark.arrow) }
-}
-
-spec fn penciled_at(chart: Chart, marks: [Mark], patch: Patch) -> Direction? {
-  last = marks.last() else return chart.pencil.at(patch)
-  if last.patch == patch { last.arrow } else { penciled_at(chart, marks[..marks.size - 1], patch) }
-}
-
-fn erase(edit game: Game, places: [Patch]) {
-  claim identical(game.chart, Chart { ..old game.chart, pencil: game.chart.pencil })
-  claim every patch: Patch {
-    game.chart.pencil.at(patch)
-      == if places.has(patch) { none } else { (old game.chart).pencil.at(patch) }
-  }
-
-  for patch in places { game.pencil(patch, none) }
 }
