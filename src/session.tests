@@ -1,5 +1,5 @@
 import unicode
-import ./geometry { Beach, Grid, patches }
+import ./geometry { Beach, Direction, Grid, Patch, patches }
 import ./notation { patch_name }
 import ./puzzle { Level, deal }
 import ./samples { Move, sea_of, small_puzzle }

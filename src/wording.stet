@@ -6,6 +6,8 @@ import ./geometry { Patch, Width, patches }
 import ./notation { arrow, beach_label, beach_name, patch_name, plan_command }
 import ./sea { Fate }
 
+pub data Reply { text: Text, is_last: Bool = false }
+
 pub fn overview(chart: Chart) -> Text {
   course = chart.plan.map(plan => plan_command(plan)) else "no plan yet"
   "{draw_chart(chart)}\n\n{corks_left(chart)} left | {strokes(chart)} | {course}"
