@@ -1,7 +1,6 @@
 import ./geometry { Beach, Direction, Grid }
 import ./plain { Place, TinyPlan, only_fate, stories, tiny_patch, tiny_width }
 import ./samples { reports_of }
-import ./sea { Sea }
 
 test "the first doubt agrees with trying every tiny sea" (
   currents: Grid<Direction>,

@@ -6,7 +6,7 @@
 import ./geometry { Beach, Direction, Grid, Patch, Width, all_patches }
 import ./halts {
   Halt, Halts, Stops, all_halts, circles_to_the_end, days_to_halt, destination, drifts_on, end_of,
-  ends_as_fated, ends_as_its_halt, halt_beside, halt_of, halts_within, has_halts, no_stops,
+  ends_as_fated, ends_as_its_halt, halt_of, halts_within, has_halts, no_stops,
 }
 import ./hints {
   Consequence, Fates, Search, can_wait, consequence_holds, fits, has_one_fate, landing_takes_time,

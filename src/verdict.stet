@@ -1,5 +1,5 @@
 // Judges a plan by every sea that fits the reports. It's never given the real sea.
-import ./courses { Course, beach_of, courses, stroke_patches }
+import ./courses { Course, courses, stroke_patches }
 import ./geometry { Beach, Grid, Patch, Width, all_patches }
 import ./halts { Halts, Stops, has_halts }
 import ./hints { Fates, fits, gives_reports }

@@ -1,9 +1,8 @@
 import ./command { parse }
-import ./geometry { Direction, Grid, Patch, patches }
+import ./geometry { Direction, patches }
 import ./plain { Place, TinyPlan, stories, tiny_patch, tiny_width }
-import ./puzzle { Level, deal }
+import ./puzzle { deal }
 import ./samples { all_at, beach, reports_of, sea_of }
-import ./sea { Sea }
 import ./voyage { Stroke }
 
 // The harbor is east of C2.
