@@ -1,4 +1,4 @@
-import ./geometry { Beach, Direction, Grid }
+import ./geometry { Beach, Direction, Grid, all_patches }
 import ./plain { Place, TinyPlan, only_fate, stories, tiny_patch, tiny_width }
 import ./samples { reports_of }
 
@@ -45,5 +45,5 @@ test "the advised cork agrees with trying every tiny sea" (
 }
 
 test "no cork is advised once every patch is foretold" (currents: Grid<Direction>, doubt: Patch) {
-  expect nearest_unsettled(6, reports_of(Sea { width: 6, currents }, patches(6)), doubt) is none
+  expect nearest_unsettled(6, reports_of(Sea { width: 6, currents }, all_patches), doubt) is none
 }

@@ -1,3 +1,4 @@
+import ./geometry { all_patches }
 import ./notation { arrow, plan_command }
 import ./samples { at, name_of }
 
@@ -60,7 +61,7 @@ test "each spelling of a direction means the way that its arrow is drawn" {
 
 test "a name means the same patch on every sea that has it" {
   width = each(4, 5, 6)
-  for patch in patches(6) {
+  for patch in all_patches {
     if patch.is_within(width) {
       expect parse("cork {name_of(patch)}", width) == :cork(patch)
     } else {

@@ -1,5 +1,5 @@
 // Lists the ways in which a plan's voyage could go, by where each of its drifts halts.
-import ./geometry { Beach, Grid, Patch, Width, unmarked }
+import ./geometry { Beach, Grid, Patch, Width }
 import ./halts {
   Halt, Halts, Stops, all_halts, days_to_halt, drifts_on, halt_of, halts_within, has_halts,
   stops_at,

@@ -83,8 +83,7 @@ fn sea_without_landing(search: Search, fates: Fates, patch: Patch, landing: Fate
     }
 
     if search.consequence(fates, loose, fate, current) is :spreads(next, later) {
-      var more = copy fates
-      more.set(next, later)
+      more = fates.updated(next, later)
       if sea_without_landing(search, more, patch, landing) is some(sea) { return sea }
     }
   }

@@ -109,18 +109,6 @@ pub fn Grid.updated(self, patch: Patch, value: T) -> Grid<T> {
 
 pub fn Grid.count(self, is_wanted: fn(T) -> Bool) -> Int { @cells.count(is_wanted) }
 
-pub spec fn marked(region: Grid<Bool>, patch: Patch) -> Grid<Bool> {
-  var larger = region
-  larger.set(patch, true)
-  larger
-}
-
-pub spec fn unmarked(region: Grid<Bool>, patch: Patch) -> Grid<Bool> {
-  var smaller = region
-  smaller.set(patch, false)
-  smaller
-}
-
 // A grid holds nothing but its patches' values.
 pub proof fn grids_are_identical<T: Plain + Equal>(first: Grid<T>, second: Grid<T>) {
   require every patch: Patch { identical(first.at(patch), second.at(patch)) }

@@ -1,6 +1,6 @@
 // Where a drift comes to a halt, if some patches are stops. With a stop at each of its strokes, a
 // voyage is just a few such drifts, whatever routes they take.
-import ./geometry { Beach, Direction, Grid, Patch, Width, marked, patches }
+import ./geometry { Beach, Direction, Grid, Patch, Width, patches }
 import ./sea { Days, Fate, Sea, has_fate, is_afloat, lands }
 
 part proofs/halts
@@ -39,7 +39,7 @@ spec fn follow(sea: Sea, stops: Stops, from: Patch, crossed: Grid<Bool>) -> Drif
   }
 
   next = sea.downstream(from) else return Drift { halt: :circles, days: 1 }
-  rest = follow(sea, stops, next, marked(crossed, from))
+  rest = follow(sea, stops, next, crossed.updated(from, true))
   Drift { halt: rest.halt, days: rest.days + 1 }
 }
 

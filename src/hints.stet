@@ -90,9 +90,8 @@ pub fn Search.chosen_sea(self, fates: Fates) -> Sea {
   claim every patch: Patch { result.currents.at(patch) == @chosen_current(fates, patch) }
 
   var sea = Sea { width: @width, currents: Grid.filled(Direction.north) }
-  all = patches(max_width)
-  for done, patch in all {
-    invariant every earlier in all[..done] {
+  for done, patch in all_patches {
+    invariant every earlier in all_patches[..done] {
       sea.currents.at(earlier) == @chosen_current(fates, earlier)
     }
 
@@ -173,6 +172,7 @@ pub fn Search.loose_end(self, fates: Fates) -> (Patch, Fate)? {
 
   claim if result is none { @is_complete(fates) }
 
+  // Counting rows and columns is quicker here: with `all_patches`, a hint takes a sixth longer.
   var best: (Patch, Fate)? = none, lowest = 0
   for row in 0..max_width {
     for column in 0..max_width {
@@ -215,9 +215,7 @@ fn Search.complete(self, fates: Fates) -> Fates? {
     }
 
     if @consequence(fates, patch, fate, current) is :spreads(next, later) {
-      var more = copy fates
-      more.set(next, later)
-      if @complete(more) is some(whole) { return whole }
+      if @complete(fates.updated(next, later)) is some(whole) { return whole }
       prove every sea: Sea {
         if @accepts(sea, fates) { sea.currents.at(patch) != current }
       } by {

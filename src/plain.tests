@@ -57,9 +57,7 @@ pub fn stories(
   match progress {
     :ended(story) => found.add(story)
     :blank(patch) => for current in Direction.all {
-      var more = copy currents
-      more.set(patch, current)
-      found.add_all(stories(width, reports, plan, more))
+      found.add_all(stories(width, reports, plan, currents.updated(patch, current)))
     }
   }
 

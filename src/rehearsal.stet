@@ -1,6 +1,6 @@
 // Tries a plan on the player's own arrows, so that a slip shows before the only duck is launched.
 import ./chart { Chart }
-import ./geometry { Direction, Grid, Patch, max_width, patches }
+import ./geometry { Direction, Grid, Patch, all_patches }
 import ./notation { arrow, beach_name, patch_name }
 import ./sea { Sea }
 import ./voyage { Leg, Plan, Voyage, follows, is_true_voyage, sail }
@@ -75,9 +75,8 @@ fn imagined_sea(chart: Chart) -> Sea {
   claim has_every_arrow(result, chart)
 
   var currents = Grid.filled(Direction.north)
-  all = patches(max_width)
-  for done, patch in all {
-    invariant every earlier in all[..done] {
+  for done, patch in all_patches {
+    invariant every earlier in all_patches[..done] {
       if chart.arrow_at(earlier) is some(current) { currents.at(earlier) == current }
     }
 

@@ -90,7 +90,7 @@ test "a rehearsal on a true chart tells the real voyage" (
   plan: Plan,
 ) {
   var chart = Chart { level: :ocean, harbor: beach("F1", :east) }
-  for patch in patches(6) {
+  for patch in all_patches {
     match markings.at(patch) {
       some(:inked(pencil)) => {
         chart.ink.set(patch, currents.at(patch))

@@ -118,8 +118,7 @@ pub fn sea_with_other_halt(
       }
     }
 
-    var halts = Grid.filled<Halt?>(none)
-    halts.set(from, other)
+    halts = Grid.filled<Halt?>(none).updated(from, other)
     if other != halt and sea_with_halts(width, reports, stops, halts) is some(sea) { return sea }
   }
 

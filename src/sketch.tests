@@ -28,8 +28,7 @@ test "a cork can halt only at the stops that it has the days to reach" {
   reports = reports_of(sea_of(">v^ <>> ^^^"), [at("A1")])
   stops = stops_at(all_at("B1 B2 A3"))
   possible = all_halts(3, stops).filter(halt => {
-    var halts = Grid.filled<Halt?>(none)
-    halts.set(at("A1"), halt)
+    halts = Grid.filled<Halt?>(none).updated(at("A1"), halt)
     sea_with_halts(3, reports, stops, halts) is not none
   })
 
@@ -37,8 +36,7 @@ test "a cork can halt only at the stops that it has the days to reach" {
 }
 
 test "a cork can go by way of a distant stop if it has just the days" {
-  var halts = Grid.filled<Halt?>(none)
-  halts.set(at("A1"), :at(at("B3")))
+  halts = Grid.filled<Halt?>(none).updated(at("A1"), :at(at("B3")))
   (picture, has_days) = each(("v>> v^< >^^", true), ("v>> >^< ^^^", false))
   reports = reports_of(sea_of(picture), [at("A1")])
   expect (sea_with_halts(3, reports, stops_at([at("B3")]), halts) is not none) == has_days

@@ -59,6 +59,6 @@ test "on a dealt sea, a verdict is never belied by the launch" (
   is_won = sail(puzzle.sea, plan).ending == :ashore(puzzle.harbor)
   truth: Verdict = if is_won { :sure_win } else { :no_win }
   expect [truth, :gamble].has(judge(6, reports_of(puzzle.sea, corks), puzzle.harbor, plan))
-  expect judge(6, reports_of(puzzle.sea, patches(6)), puzzle.harbor, plan)
+  expect judge(6, reports_of(puzzle.sea, all_patches), puzzle.harbor, plan)
     != if is_won { :no_win } else { :sure_win }
 }

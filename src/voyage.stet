@@ -1,5 +1,5 @@
 // The duck's voyage: it drifts like a cork, except where the player has it paddle.
-import ./geometry { Beach, Direction, Grid, Patch, Width, marked }
+import ./geometry { Beach, Direction, Grid, Patch, Width }
 import ./sea { Sea }
 
 part proofs/voyage
@@ -130,8 +130,8 @@ pub fn sail(sea: Sea, plan: Plan) -> Voyage {
     stroke = if last_visit is none { plan.stroke_at(here) } else { none }
     direction = stroke else sea.currents.at(here)
     legs.push(Leg { from: here, direction, is_paddled: stroke is not none })
-    spec visited = marked(visited, here)
-    spec drifted = if stroke is none { marked(drifted, here) } else { Grid.filled(false) }
+    spec visited = visited.updated(here, true)
+    spec drifted = if stroke is none { drifted.updated(here, true) } else { Grid.filled(false) }
     here = here.neighbor(direction, sea.width)
       else return Voyage { legs, ending: :ashore(Beach { patch: here, side: direction }) }
   }

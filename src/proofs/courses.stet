@@ -11,7 +11,7 @@ spec fn landfall(sea: Sea, plan: Plan, here: Patch, unspent: Stops) -> Beach? {
       if not unspent.at(stop) { return none }
       side = plan.stroke_at(stop) else return none
       next = stop.neighbor(side, sea.width) else return Beach { patch: stop, side }
-      landfall(sea, plan, next, unmarked(unspent, stop))
+      landfall(sea, plan, next, unspent.updated(stop, false))
     }
     :ashore(beach) => beach
     :circles => none
@@ -119,7 +119,7 @@ proof fn ends_at_landfall(sea: Sea, plan: Plan, voyage: Voyage, day: Int, unspen
     drifts_round(sea, plan, voyage, first, day, unspent)
   } else if leg.is_paddled {
     if day + 1 < voyage.legs.size {
-      ends_at_landfall(sea, plan, voyage, day + 1, unmarked(unspent, leg.from))
+      ends_at_landfall(sea, plan, voyage, day + 1, unspent.updated(leg.from, false))
     }
   } else {
     drifts_a_day(sea, plan, leg.from, unspent)

@@ -30,7 +30,7 @@ proof fn follow_is_true(sea: Sea, stops: Stops, from: Patch, crossed: Grid<Bool>
   decreases crossed.count_of(false)
 
   if not crossed.at(from) and sea.downstream(from) is some(next) {
-    follow_is_true(sea, stops, next, marked(crossed, from))
+    follow_is_true(sea, stops, next, crossed.updated(from, true))
   }
 }
 
@@ -61,7 +61,7 @@ proof fn follow_finds(
       halts_once(sea, stops, from, halt, days, fewer.count)
     }
 
-    follow_finds(sea, stops, next, marked(crossed, from), halt, days - 1)
+    follow_finds(sea, stops, next, crossed.updated(from, true), halt, days - 1)
   }
 }
 
