@@ -2,10 +2,11 @@
 // help. It's given the chart, and never the real sea.
 import ./chart { Chart }
 import ./courses { stroke_patches }
+import ./fates { Fates, fits }
 import ./foretelling { foretold_fate, is_foretold }
 import ./geometry { Patch, Width, patches }
 import ./halts { Stops }
-import ./hints { Fates, certain_arrows, fits }
+import ./hints { certain_arrows }
 import ./notation { patch_name, plan_command }
 import ./sea { Sea }
 import ./sketch { sea_with_other_halt }

@@ -1,7 +1,7 @@
 // All that the player knows or has written down. It holds nothing of the hidden currents, so
 // whatever is drawn from it gives nothing away.
+import ./fates { Fates }
 import ./geometry { Beach, Direction, Grid, Patch }
-import ./hints { Fates }
 import ./puzzle { Level }
 import ./voyage { Plan }
 

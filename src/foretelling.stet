@@ -1,9 +1,10 @@
 // Works out whether the reports already settle what a cork would do. It's given the reports, and
 // never the real sea.
+import ./fates { Fates, fits, gives_reports }
 import ./geometry { Direction, Patch, Width }
 import ./halts { circles_to_the_end, no_stops }
-import ./hints { Fates, Search, consequence_holds, fits, gives_reports, has_one_fate }
-import ./sea { Fate, Sea, has_fate }
+import ./sea { Fate, Sea, has_fate, has_one_fate }
+import ./search { Search, consequence_holds }
 import ./sketch { sea_with_other_halt }
 
 // A cork from this patch has this fate in every sea that would give these reports.

@@ -1,9 +1,10 @@
 // A game in progress. Only this module sees the hidden sea, until the duck is launched.
 import ./advice { cannot_win, check_lines, sure_to_win }
 import ./chart { Chart, Mark, Markings }
+import ./fates { Fates, fits }
 import ./foretelling { foretells, foretold_fate, is_foretold }
 import ./geometry { Direction, Patch }
-import ./hints { Fates, certain_arrows, fits, is_forced }
+import ./hints { certain_arrows, is_forced }
 import ./puzzle { Level, Puzzle }
 import ./rehearsal { all_certain, forecast, rehearsal_lines }
 import ./sea { Fate, has_fate }

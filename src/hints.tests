@@ -1,4 +1,5 @@
 import ./samples { arrows_picture, at, sea_of }
+import ./sea { Fate }
 
 // Releases corks on the sea, and draws the arrows that their reports force.
 fn hint_for(picture: Str, corks: Str) -> Text {

@@ -1,10 +1,11 @@
 // Deals a fair puzzle from a level and a seed.
 import random
 import ./currents { grow_sea }
+import ./fates { Fates }
 import ./geometry { Beach, Direction, Grid, Patch, Width }
-import ./hints { Fates, certain_arrows, has_one_fate, is_forced }
+import ./hints { certain_arrows, is_forced }
 import ./routes { best_plan, wins }
-import ./sea { Fate, Sea, has_fate }
+import ./sea { Fate, Sea, has_fate, has_one_fate }
 import ./voyage { Leg, Plan, Voyage, sail }
 
 part proofs/puzzle

@@ -1,6 +1,8 @@
 // The hidden currents, and what they do to a cork.
 import ./geometry { Beach, Direction, Grid, Patch, Width }
 
+part proofs/sea
+
 pub data Sea { width: Width, currents: Grid<Direction> }
 
 // What becomes of a cork. Each move takes a day, including the last one, onto the beach.

@@ -3,15 +3,14 @@
 // The ocean has millions of routes between two patches, so the search tries few of them. Unless a
 // report counts its days, a route never passes beside itself, since the shortcut would do as well.
 // And a sketch is dropped as soon as any of its drifts is walled off from its halt.
+import ./fates { Fates, fits }
 import ./geometry { Beach, Direction, Grid, Patch, Width, all_patches }
 import ./halts {
   Halt, Halts, Stops, all_halts, circles_to_the_end, days_to_halt, destination, drifts_on, end_of,
   ends_as_fated, ends_as_its_halt, halt_of, halts_within, has_halts, no_stops,
 }
-import ./hints {
-  Consequence, Fates, Search, can_wait, consequence_holds, fits, has_one_fate, landing_takes_time,
-}
-import ./sea { Fate, Sea, has_fate, lands }
+import ./sea { Fate, Sea, has_fate, has_one_fate, landing_takes_time, lands }
+import ./search { Consequence, Search, can_wait, consequence_holds }
 
 part proofs/sketch
 

@@ -1,8 +1,8 @@
 // Judges a plan by every sea that fits the reports. It's never given the real sea.
 import ./courses { Course, courses, stroke_patches }
+import ./fates { Fates, fits, gives_reports }
 import ./geometry { Beach, Grid, Patch, Width, all_patches }
 import ./halts { Halts, Stops, has_halts }
-import ./hints { Fates, fits, gives_reports }
 import ./sea { Sea }
 import ./sketch { sea_like, sea_with_halts }
 import ./voyage { Plan, Voyage, is_true_voyage, sail }
