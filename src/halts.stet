@@ -56,7 +56,7 @@ pub spec fn days_to_halt(sea: Sea, stops: Stops, from: Patch) -> Int {
   follow(sea, stops, from, Grid.filled(false)).days
 }
 
-// Where a cork ends up.
+// A cork's *end* is where it halts if there are no stops: on its beach, or in circles.
 pub spec fn end_of(sea: Sea, from: Patch) -> Halt { halt_of(sea, no_stops, from) }
 
 pub spec fn has_halts(sea: Sea, stops: Stops, halts: Halts) -> Bool {
@@ -76,8 +76,8 @@ pub fn Halt.distance_from(self, patch: Patch) -> Int {
 // For some patches, where a drift that starts there halts.
 pub type Halts = Grid<Halt?>
 
-// Returns where a cork with this fate halts if nothing stops it.
-pub fn destination(fate: Fate) -> Halt {
+// Returns the end of a cork that has this fate.
+pub fn end_for(fate: Fate) -> Halt {
   match fate {
     :lands(beach, _) => :ashore(beach)
     :circles => :circles

@@ -98,7 +98,7 @@ pub fn rehearsal_lines(chart: Chart, plan: Plan) -> List<Text> {
     ]
     :whole(voyage, guesses) => {
       var lines: List<Text> = [
-        "By your chart: {track(voyage.legs)}{destination(chart, voyage)}.",
+        "By your chart: {track(voyage.legs)}{describe_ending(chart, voyage)}.",
         if guesses.is_empty() {
           all_certain
         } else {
@@ -117,7 +117,7 @@ pub fn rehearsal_lines(chart: Chart, plan: Plan) -> List<Text> {
   }
 }
 
-fn destination(chart: Chart, voyage: Voyage) -> Text {
+fn describe_ending(chart: Chart, voyage: Voyage) -> Text {
   match voyage.ending {
     :ashore(beach) if beach == chart.harbor => "the harbor"
     :ashore(beach) => "beach {beach_name(beach, chart.level.width)}"

@@ -100,8 +100,8 @@ spec fn Search.is_complete(self, fates: Fates) -> Bool {
 }
 
 // The rank of a loose end that can be left until last, since corks that circle never get in each
-// other's way.
-pub const can_wait = 5
+// other's way. Any other rank counts a patch's possible currents, so this is above them all.
+pub const can_wait = Direction.all.size + 1
 
 // Taking the loose end with the fewest choices first keeps the search small.
 pub fn Search.rank(self, fates: Fates, patch: Patch, fate: Fate) -> Int {

@@ -7,7 +7,7 @@
 import ./fates { Fates, fits }
 import ./geometry { Beach, Direction, Grid, Patch, Width, all_patches }
 import ./halts {
-  Halt, Halts, Stops, all_halts, circles_to_the_end, days_to_halt, destination, drifts_on, end_of,
+  Halt, Halts, Stops, all_halts, circles_to_the_end, days_to_halt, drifts_on, end_for, end_of,
   ends_as_fated, ends_as_its_halt, halt_of, halts_within, has_halts, no_stops,
 }
 import ./sea { Fate, Sea, has_fate, has_one_fate, landing_takes_time, lands }
@@ -32,9 +32,11 @@ pub fn sea_with_halts(width: Width, reports: Fates, stops: Stops, halts: Halts) 
   for patch in all_patches {
     some(:lands(beach, days)) = reports.at(patch) else continue
     alone = with_last_days(Grid.filled<Fate?>(none).updated(patch, :lands(beach, days)))
-    if days > 1 and alone != sketch.fates and Sketch { ..sketch, fates: alone }.finish() is none {
-      return none
-    }
+
+    // Two trials could save nothing. A cork that lands in a day has only one route, and if this
+    // cork is all that's known, its trial would be the very search that follows.
+    if days <= 1 or alone == sketch.fates { continue }
+    if Sketch { ..sketch, fates: alone }.finish() is none { return none }
   }
 
   sketch.finish()

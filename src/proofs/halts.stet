@@ -138,7 +138,7 @@ proof fn halts_before_end(sea: Sea, stops: Stops, from: Patch) {
   if sea.downstream(from) is some(next) { halts_before_end(sea, stops, next) }
 }
 
-// A patch and its halt have the same destination.
+// A patch and its halt have the same end.
 pub proof fn ends_as_its_halt(sea: Sea, stops: Stops, from: Patch) {
   claim end_of(sea, from)
     == if halt_of(sea, stops, from) is :at(stop) {
@@ -188,7 +188,7 @@ pub proof fn circles_to_the_end(sea: Sea, from: Patch) {
 
 pub proof fn ends_as_fated(sea: Sea, from: Patch, fate: Fate) {
   require has_fate(sea, from, fate)
-  claim end_of(sea, from) == destination(fate)
+  claim end_of(sea, from) == end_for(fate)
 
   if fate is :lands(beach, days) {
     ends_where_it_lands(sea, from, beach, days)

@@ -2,13 +2,19 @@
 part of sketch
 
 // A sea that's partly drawn. A patch is unfinished if it has a halt, but no arrow toward it yet.
+//
+// Currents are kept in two grids, since they promise different things. A *track* is the exact
+// current that a cork takes toward its beach. Its days are counted, so a track is never redrawn,
+// and rules out the patch's other currents. An *arrow* only says that a route toward the patch's
+// halt has been drawn. It may be a shortcut, and is rubbed out if a cork's fate spreads there. A
+// patch with a track still needs an arrow, to carry its halt on to the next patch.
 type Sketch {
   search: Search,
   stops: Stops,
   fates: Fates,
   halts: Halts,
   arrows: Grid<Direction?> = Grid.filled(none),
-  tracks: Grid<Direction?> = Grid.filled(none),  // the currents that corks take toward a beach
+  tracks: Grid<Direction?> = Grid.filled(none),
 }
 
 // Whatever has its days counted has the least freedom, so it's drawn first.

@@ -9,7 +9,7 @@ fn Sketch.is_hopeless(self, drawing: Pen?) -> Bool {
     }
   }
 
-  ends = @destinations() else return true
+  ends = @known_ends() else return true
   if all_patches.any(patch => is_cornered(@search.width, ends, patch)) { return true }
   if drawing is some(pen) and @is_walled_off(pen, ends) { return true }
   all_patches.any(patch => {
@@ -37,9 +37,9 @@ fn is_cornered(width: Width, ends: Halts, patch: Patch) -> Bool {
   })
 }
 
-// Works out where corks end up, past any stops: a patch and its halt have the same destination.
-// Returns none if some patch would need two.
-fn Sketch.destinations(self) -> Halts? {
+// Works out the ends that the sketch settles, since a patch and its halt have the same end. Returns
+// none if some patch would need two.
+fn Sketch.known_ends(self) -> Halts? {
   claim every sea: Sea {
     if @allows(sea) { result is some(ends) and has_ends(sea, ends) }
   }
@@ -48,12 +48,12 @@ fn Sketch.destinations(self) -> Halts? {
   for patch in all_patches {
     fate = @fates.at(patch) else continue
     prove every sea: Sea {
-      if @allows(sea) { end_of(sea, patch) == destination(fate) }
+      if @allows(sea) { end_of(sea, patch) == end_for(fate) }
     } by {
       ends_as_fated(sea, patch, fate)
     }
 
-    ends.set(patch, destination(fate))
+    ends.set(patch, end_for(fate))
   }
 
   loop {
@@ -149,7 +149,7 @@ fn Sketch.can_arrive(self, pen: Pen, ends: Halts) -> Bool {
   false
 }
 
-// A route can't enter a patch that has another destination.
+// A route can't enter a patch that has another end.
 inline fn Sketch.open_step(self, pen: Pen, ends: Halts, from: Patch, side: Direction) -> Step {
   step = @step(pen, from, side)
   if step is :enters(next)
