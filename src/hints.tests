@@ -1,12 +1,9 @@
-import ./samples { arrows_picture, at, sea_of }
-import ./sea { Fate }
+import ./samples { all_at, arrows_picture, reports_of, sea_of }
 
 // Releases corks on the sea, and draws the arrows that their reports force.
 fn hint_for(picture: Str, corks: Str) -> Text {
   sea = sea_of(picture)
-  var reports = Grid.filled<Fate?>(none)
-  for name in corks.words() { reports.set(at(name), sea.drift(at(name))) }
-  arrows_picture(certain_arrows(sea.width, reports), sea.width)
+  arrows_picture(certain_arrows(sea.width, reports_of(sea, all_at(corks))), sea.width)
 }
 
 test "nothing is certain without reports" { expect hint_for(">>> >>> >>>", "") == "... ... ..." }
@@ -29,11 +26,8 @@ test "a circling cork that's hemmed in has one way to go" {
 test "agrees with trying every small sea" (currents: [Direction; 4], is_probed: [Bool; 4]) {
   corners = patches(2)
   var real = Sea { width: 2, currents: Grid.filled(Direction.north) }
-  var reports = Grid.filled<Fate?>(none)
   for i, patch in corners { real.currents.set(patch, currents[i]) }
-  for i, patch in corners {
-    if is_probed[i] { reports.set(patch, real.drift(patch)) }
-  }
+  reports = reports_of(real, corners.filter(patch => is_probed[2 * patch.row + patch.column]))
 
   var expected = Grid.filled<Direction?>(none)
   for patch in corners { expected.set(patch, real.currents.at(patch)) }

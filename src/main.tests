@@ -1,8 +1,7 @@
 // These tests run the real main on a simulated machine.
 import server/scenarios { becomes_true, run_command, start_command }
 import ./notation { plan_command }
-
-fn with_tool(scene: fn()) { scenarios.run(main, autostart: false, scene) }
+import ./tests/helpers { answers, transcript, with_tool }
 
 test "each level can be won, and the launch ends the game" with scenarios {
   level = each(Level.all)
@@ -78,13 +77,6 @@ test "the game goes on after a blank line, a mistake or a refusal" with scenario
     run = run_command("--seed 1", input: "{line}\nquit\n")
     expect run.stdout.ends_with("\nThe duck stays in the bath, and dreams on.\n\n")
   })
-}
-
-// Plays a game, and returns each answer that follows the welcome.
-fn answers(options: Str, input: Str) -> List<Text> {
-  run = run_command(options, input: input)
-  expect run.exit_code == 0
-  run.stdout.trim_end().split_text("\n\n\n").map(answer => Text(answer))[1..]
 }
 
 test "a mistyped plan is told that the old one stands, and the launch sails that" with scenarios {
@@ -371,14 +363,6 @@ test "the welcome and the help warn that undo stops at a cork, directly above ch
     expect run_command(options).stdout.contains(lines)
     expect answers(options, input).last()?.contains(lines) == true
   })
-}
-
-// Plays a game, and returns its answers as one text, without the drawings or blank lines.
-fn transcript(options: Str, input: Str) -> Text {
-  answers(options, input)
-    .flat_map(answer => answer.lines().map(line => Text(line)))
-    .filter(line => not (line.is_blank() or line.starts_with("     ") or line.contains("│")))
-    .join("\n")
 }
 
 test "a plan is tried on the pencil, which makes no difference to the launch" with scenarios {

@@ -10,7 +10,7 @@ import ./hints { certain_arrows }
 import ./puzzle { Level, Puzzle, deal }
 import ./samples { Move, Strokes, at, name_of, small_puzzle }
 import ./sea { Fate, Sea }
-import ./session { respond }
+import ./tests/helpers { play }
 import ./voyage { Plan }
 
 const arrows: [Str; 4] = ["↑", "→", "↓", "←"]
@@ -322,16 +322,12 @@ fn Model.expect_replay(self, plan: Plan, harbor: Beach, text: Str) {
   }
 }
 
-fn answer(edit game: Game, line: Str) -> Text {
-  respond(edit game, line)?.text else panic("a command gets an answer")
-}
-
 // Makes the moves in both, launches, and returns the replay.
 fn play_both(puzzle: Puzzle, moves: [Move]) -> Text {
   var game = Game(puzzle)
   var model = Model { level: puzzle.level, currents: puzzle.sea.currents, harbor: puzzle.harbor }
   for move in moves {
-    reply = answer(edit game, move.line())
+    reply = play(edit game, move.line())
     match model.make(move) {
       :chart(below) => model.expect_chart(reply, below)
       :words(words) => {
@@ -342,10 +338,10 @@ fn play_both(puzzle: Puzzle, moves: [Move]) -> Text {
       :refusal(reason) => model.expect_refusal(reply, reason)
     }
 
-    model.expect_chart(answer(edit game, "chart"), [])
+    model.expect_chart(play(edit game, "chart"), [])
   }
 
-  story = answer(edit game, "launch")
+  story = play(edit game, "launch")
   match model.plan {
     some(plan) => model.expect_replay(plan, puzzle.harbor, story)
     none => expect story == "The duck needs a plan first, as in: plan A3 B3 e"

@@ -1,4 +1,5 @@
 import ./geometry { patches }
+import ./samples { reports_of }
 
 test "a seed always deals the same puzzle, and another deals a different one" {
   expect deal(:bay, 1) == deal(:bay, 1)
@@ -11,9 +12,7 @@ test "the right corks make a winning route certain" {
   corks = survey(sea, sail(sea, puzzle.solution).legs, puzzle.level.corks) else panic("no survey")
   expect corks.size <= puzzle.level.corks
 
-  var reports = Grid.filled<Fate?>(none)
-  for patch in corks { reports.set(patch, sea.drift(patch)) }
-  certain = certain_arrows(sea.width, reports)
+  certain = certain_arrows(sea.width, reports_of(sea, corks))
 
   // The plan still wins if all the currents that aren't certain are changed.
   for filler in Direction.all {

@@ -4,21 +4,12 @@ import ./notation { patch_name }
 import ./puzzle { Level, deal }
 import ./samples { Move, sea_of, small_puzzle }
 import ./sea { Sea }
-
-// Plays the lines, and returns the last line of the last answer.
-fn last_answer(lines: Str) -> Text {
-  var game = Game(small_puzzle()), answer = ""
-  for line in lines.split(';') {
-    if respond(edit game, line) is some(reply) { answer = reply.text }
-  }
-
-  answer.lines().last() else ""
-}
+import ./tests/helpers { last_line, play }
 
 test "a report gives the beach and the days, or says that the cork circles" {
-  expect last_answer("cork A3") == "The cork from A3 washed up on beach #11 after 3 days."
-  expect last_answer("cork D2") == "The cork from D2 washed up on beach #6 after 1 day."
-  expect last_answer("cork C3") == "The cork from C3 circles forever."
+  expect last_line("cork A3") == "The cork from A3 washed up on beach #11 after 3 days."
+  expect last_line("cork D2") == "The cork from D2 washed up on beach #6 after 1 day."
+  expect last_line("cork C3") == "The cork from C3 circles forever."
 }
 
 test "the help gives this game's harbor, corks and strokes" {
@@ -27,32 +18,31 @@ test "the help gives this game's harbor, corks and strokes" {
 }
 
 test "a hint names what's new, and corrects the pencil until it's erased" {
-  expect last_answer("hint") == "Your reports force no new arrows."
-  expect last_answer("cork D2; hint; cork D4; hint") == "Now certain: D3, D4."
-  expect last_answer("pencil D2 n; cork D2; hint") == "You penciled ↑ at D2, but it's certainly →."
-  expect last_answer("pencil D2 n; cork D2; erase {each("D2", "all")}; hint") == "Now certain: D2."
+  expect last_line("hint") == "Your reports force no new arrows."
+  expect last_line("cork D2; hint; cork D4; hint") == "Now certain: D3, D4."
+  expect last_line("pencil D2 n; cork D2; hint") == "You penciled ↑ at D2, but it's certainly →."
+  expect last_line("pencil D2 n; cork D2; erase {each("D2", "all")}; hint") == "Now certain: D2."
 }
 
 test "a wrong mark on an inked patch is corrected once" {
-  expect last_answer("cork D2; hint; pencil D2 n") == "You penciled ↑ at D2, but it's certainly →."
-  expect last_answer("cork D2; hint; pencil D2 n; pencil A1 s").starts_with("5 corks left")
+  expect last_line("cork D2; hint; pencil D2 n") == "You penciled ↑ at D2, but it's certainly →."
+  expect last_line("cork D2; hint; pencil D2 n; pencil A1 s").starts_with("5 corks left")
 }
 
 test "a trail that crosses an inked patch twice is corrected once" {
   var game = Game(small_puzzle())
-  for line in ["cork D2", "hint"] { _ = respond(edit game, line) }
-  reply = respond(edit game, "pencil D2 w e w") else panic("a command gets an answer")
-  expect reply.text.ends_with("no plan yet\nYou penciled ← at D2, but it's certainly →.")
+  reply = play(edit game, "cork D2; hint; pencil D2 w e w")
+  expect reply.ends_with("no plan yet\nYou penciled ← at D2, but it's certainly →.")
 }
 
 test "each refusal says why" {
-  expect last_answer("cork C3; cork C3")
+  expect last_line("cork C3; cork C3")
     == "You tried that patch, so keep your cork. The cork from C3 circles forever."
-  expect last_answer("c a2; c a1; c a3; c a4; c b1; c d1; c d4")
+  expect last_line("c a2; c a1; c a3; c a4; c b1; c d1; c d4")
     == "You have no corks left. Make a plan, and launch."
-  expect last_answer("plan B1") == "The duck has to start on the west coast, in column A."
-  expect last_answer("plan A1 A1 e B1 e") == "The duck has only 1 paddle stroke."
-  expect last_answer("launch") == "The duck needs a plan first, as in: plan A3 B3 e"
+  expect last_line("plan B1") == "The duck has to start on the west coast, in column A."
+  expect last_line("plan A1 A1 e B1 e") == "The duck has only 1 paddle stroke."
+  expect last_line("launch") == "The duck needs a plan first, as in: plan A3 B3 e"
 }
 
 test "two strokes on one patch are refused by its name" {
@@ -63,21 +53,18 @@ test "two strokes on one patch are refused by its name" {
 test "a plan is called certain only once hints have inked all of its drifts" {
   var game = Game(small_puzzle())
   route = "By your chart: A4 ↑ A3 → B3 ↓ B4 paddle→ C4 → D4 ↑ D3 ↑ D2 → the harbor."
-  for line in ["pencil A4 n e s", "pencil C4 e", "cork C4", "cork D4", "cork B3", "hint"] {
-    _ = respond(edit game, line)
-  }
-
-  expect respond(edit game, "plan A4 B4 e")?.text
+  play(edit game, "pencil A4 n e s; pencil C4 e; cork C4; cork D4; cork B3; hint")
+  expect play(edit game, "plan A4 B4 e")
     == "{route}\nThat relies on your pencil at A4, A3, C4.\nType launch to commit to this plan."
 
-  for line in ["cork C3", "cork A4", "hint"] { _ = respond(edit game, line) }
-  expect respond(edit game, "plan A4 B4 e")?.text
+  play(edit game, "cork C3; cork A4; hint")
+  expect play(edit game, "plan A4 B4 e")
     == "{route}\nEvery current on the way is certain.\nType launch to commit to this plan."
   expect game.launch().is_won()
 }
 
 test "refused commands cost no cork, and keep the plan" {
-  expect last_answer("plan A3 B4 e; cork A1; cork A1; cork Z9; plan B1; swim; chart")
+  expect last_line("plan A3 B4 e; cork A1; cork A1; cork Z9; plan B1; swim; chart")
     == "5 corks left | 1 paddle stroke | plan A3 B4 east"
 }
 
@@ -116,8 +103,8 @@ test "any number of corks that I'm told is how many more I may release" (
   // Generated moves seldom use up the corks, so some or all are spent first.
   opening = patches(level.width)[..Int(spent) % (level.corks + 1)].map(patch => Move.cork(patch))
   for move in opening + moves {
-    reply = respond(edit game, move.line()) else panic("a command gets an answer")
-    counts = cork_counts(reply.text)
+    reply = play(edit game, move.line())
+    counts = cork_counts(reply)
     if move is :help | :chart { expect not counts.is_empty() }
     for count in counts { expect count == releasable_corks(game) }
   }
@@ -129,12 +116,10 @@ test "however I use undo, I hear of no more corks than the level allows" (
 ) {
   var game = Game(deal(level, 0)), heard = 0
   for i, patch in patches(level.width) {
-    _ = respond(edit game, "pencil {patch_name(patch)} e")
-    reply = respond(edit game, "cork {patch_name(patch)}") else panic("a command gets an answer")
-    if reply.text.contains("\nThe cork from") { heard += 1 }
-    if undos[i] {
-      for _ in 0..2 { _ = respond(edit game, "undo") }
-    }
+    play(edit game, "pencil {patch_name(patch)} e")
+    reply = play(edit game, "cork {patch_name(patch)}")
+    if reply.contains("\nThe cork from") { heard += 1 }
+    if undos[i] { play(edit game, "undo; undo") }
   }
 
   expect heard <= level.corks and game.chart.corks_left() == level.corks - heard
@@ -146,14 +131,14 @@ test "the game goes on the same without a move that was taken back, or a line th
   later: List<Move>,
 ) {
   var careful = Game(small_puzzle())
-  for move in earlier { _ = respond(edit careful, move.line()) }
+  for move in earlier { play(edit careful, move.line()) }
 
   var hasty = copy careful
-  _ = respond(edit hasty, slip.line())
+  play(edit hasty, slip.line())
   if hasty.chart != careful.chart {
     if slip is :undo { return }
-    reply = respond(edit hasty, "undo") else panic("a command gets an answer")
-    expect reply.text.contains("\nTook back your last move: ") == (slip is not :cork(_))
+    reply = play(edit hasty, "undo")
+    expect reply.contains("\nTook back your last move: ") == (slip is not :cork(_))
     if slip is :cork(_) { return }
   }
 
@@ -170,7 +155,7 @@ test "undo takes back every move, but for those that the help says it won't" (mo
   for move in moves {
     if move is :undo { continue }
     before = copy game.chart
-    _ = respond(edit game, move.line())
+    play(edit game, move.line())
     if game.chart == before { continue }
 
     command = Text(move.line().cut(' ').0)
@@ -182,11 +167,11 @@ test "undo takes back every move, but for those that the help says it won't" (mo
   }
 
   for command in reverse in_reach {
-    reply = respond(edit game, "undo") else panic("a command gets an answer")
-    expect reply.text.lines().last() == "Took back your last move: {command}."
+    reply = play(edit game, "undo")
+    expect reply.lines().last() == "Took back your last move: {command}."
   }
 
-  expect respond(edit game, "undo")?.text.contains("Took back") == false
+  expect not play(edit game, "undo").contains("Took back")
 }
 
 table Verb | word: Str {
@@ -258,7 +243,7 @@ test "on every level, any two seas that give the same reports look the same from
   harbor = Beach { patch: Patch { column: sea.width - 1, row: 0 }, side: :east }
   puzzle = Puzzle { ..small_puzzle(), level, sea, harbor }
   var trial = Game(puzzle)
-  for move in moves { _ = respond(edit trial, move.line()) }
+  for move in moves { play(edit trial, move.line()) }
 
   // The seas may differ for a cork that comes too late, and its refusal mustn't show that.
   twin = twin_of(sea, trial.chart.corks, others)
