@@ -103,9 +103,7 @@ fn Model.page(self) -> Page {
 fn Model.make(edit self, move: Move) -> Expected {
   before = @page()
   expected = @apply(move)
-  if move is not :undo and @page() != before {
-    @history.push((Text(move.line().cut(' ').0), before))
-  }
+  if move is not :undo and @page() != before { @history.push((move.verb(), before)) }
 
   expected
 }

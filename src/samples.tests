@@ -86,6 +86,10 @@ pub fn Move.line(self) -> Text {
   }
 }
 
+pub fn Move.verb(self) -> Text { Text(@line().cut(' ').0) }
+
+pub fn Move.operands(self) -> Text { Text(@line().cut(' ').1 else "") }
+
 // Returns the true reports of those corks that are on the sea.
 pub fn reports_of(sea: Sea, corks: [Patch]) -> Grid<Fate?> {
   var reports = Grid.filled<Fate?>(none)

@@ -158,7 +158,7 @@ test "undo takes back every move, but for those that the help says it won't" (mo
     play(edit game, move.line())
     if game.chart == before { continue }
 
-    command = Text(move.line().cut(' ').0)
+    command = move.verb()
     if promise.contains("not a {command} or any move before it") {
       in_reach.clear()
     } else {
@@ -174,38 +174,19 @@ test "undo takes back every move, but for those that the help says it won't" (mo
   expect not play(edit game, "undo").contains("Took back")
 }
 
-table Verb | word: Str {
-  cork     | "cork"
-  pencil   | "pencil"
-  erase    | "erase"
-  hint     | "hint"
-  plan     | "plan"
-  check    | "check"
-  undo     | "undo"
-  chart    | "chart"
-  help     | "help"
-}
-
-table Operands | words: Str {
-  nothing      | ""
-  coast        | "A3"
-  middle       | "B3"
-  far          | "D4"
-  outside      | "F6"
-  trail        | "B3 e s e"
-  course       | "A3 B4 e"
-}
-
 // The two seas differ widely, but corks from A3, B3 and D4 can't tell.
-test "seas that give the same reports look the same until the launch" (
-  moves: List<(Verb, Operands)>,
-) {
+test "seas that give the same reports look the same until the launch" (moves: List<(Move, Move?)>) {
   var twin = small_puzzle()
   twin.sea = sea_of(">>>> ^^^> >v<^ <v<^")
   twin.solution.strokes = []
   var first = Game(small_puzzle()), second = Game(twin)
-  for (verb, operands) in moves {
-    line = "{verb.word} {operands.words}"
+  for (move, other) in moves {
+    // With another move's operands, a line is usually a mistake.
+    var line = "{move.verb()} {(other else move).operands()}"
+    if (parse(line, 4) catch _ { none }) is some(:cork(patch)) {
+      line = "cork {["A3", "B3", "D4"][(patch.column + patch.row) % 3]}"
+    }
+
     expect respond(edit first, line) == respond(edit second, line)
   }
 }
@@ -254,9 +235,9 @@ test "on every level, any two seas that give the same reports look the same from
   }
 }
 
-test "any line gets an answer, unless it's blank" (verb: Verb?, rest: Text) {
+test "any line gets an answer, unless it's blank" (move: Move?, rest: Text) {
   var game = Game(small_puzzle())
-  line = "{verb?.word else ""} {rest}"
+  line = "{move?.verb() else ""} {rest}"
   is_blank = line.chars.all(c => c == ',' or c.is_space() or unicode.is_default_ignorable(c))
   expect (respond(edit game, line) is none) == is_blank
 }
