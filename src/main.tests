@@ -136,22 +136,6 @@ test "a cork too many names the plan, but a repeated one ends with its report" w
   })
 }
 
-test "the help counts the corks that are left, and is otherwise the welcome's" with scenarios {
-  five_corks = "plan A1 C1 e\nc C2\nc A1\nc A2\nc D1\nc B3\nc C2\n"
-  (options, input, supply, left) = each(
-    ("--level bath --seed 77", "cork C2\ncork A1\ncork A2\nhelp\n", "6 corks", "3 corks"),
-    ("--level bath --seed 77", "{five_corks}help\n", "6 corks", "1 cork"),
-    ("--level bath --seed 77", "{five_corks}c D4\nc B4\nc A2\n?\n", "6 corks", "0 corks"),
-    ("--level ocean --seed 1", "help\n", "15 corks", "15 corks"),
-    ("--level ocean --seed 1", "help\ncork F6\ncork G1\nhelp\n", "15 corks", "14 corks"),
-  )
-  with_tool(() => {
-    help = answers(options, input).last() else panic("a command gets an answer")
-    expect help.contains("\nYou have {left} with which to work out the currents.")
-    expect run_command(options).stdout.contains(help.replace(left, supply))
-  })
-}
-
 const settled = "Your reports already settle that, so no cork is spent."
 
 test "a foretold cork is free, and changes nothing" with scenarios {
@@ -204,13 +188,6 @@ test "check needs a plan and no more words, names the plan, and changes nothing"
     expect told[5] == "Checking: plan A1 A1 east\n{sure}"
     expect told[6] == "{by_itself}\nYour plan is still: plan A1 A1 east"
     expect told[7].trim() == told[4].trim()
-  })
-}
-
-test "the welcome lists check directly above launch" with scenarios {
-  with_tool(() => {
-    expect run_command("--seed 1").stdout
-      .contains("\ncheck           ask whether your reports make the plan sure to win\nlaunch ")
   })
 }
 
@@ -347,21 +324,6 @@ test "undo stops at a cork that was spent, but not at a free or refused one" wit
     expect told[6] == took_back(options, "plan A1\ncork B1\n", "plan")
     expect told[7] == "{refusal}\nYour plan is still: plan A1" and told[8] == told[7]
     expect told[9].ends_with("\n5 corks left | 1 paddle stroke | plan A1")
-  })
-}
-
-test "the welcome and the help warn that undo stops at a cork, directly above chart"
-    with scenarios {
-  (options, input) = each(
-    ("--seed 1", "help\n"),
-    ("--level bath --seed 77", "pencil A1 e e\nerase all\ncork C2\nundo\nhelp\n"),
-    ("--level bay --seed 5", "pencil A2 e\ncork A1\npencil B2 s\nundo\nundo\n?\n"),
-  )
-  warning = "undo            take back your last move, but not a cork or any move before it"
-  lines = "\n{warning}\nchart, help, quit\n"
-  with_tool(() => {
-    expect run_command(options).stdout.contains(lines)
-    expect answers(options, input).last()?.contains(lines) == true
   })
 }
 

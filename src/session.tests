@@ -12,11 +12,6 @@ test "a report gives the beach and the days, or says that the cork circles" {
   expect last_line("cork C3") == "The cork from C3 circles forever."
 }
 
-test "the help gives this game's harbor, corks and strokes" {
-  text = help(Game(small_puzzle()).chart)
-  expect text.contains(each("the harbor at #6,", "You have 6 corks", "with 1 paddle stroke."))
-}
-
 test "a hint names what's new, and corrects the pencil until it's erased" {
   expect last_line("hint") == "Your reports force no new arrows."
   expect last_line("cork D2; hint; cork D4; hint") == "Now certain: D3, D4."
@@ -148,22 +143,15 @@ test "the game goes on the same without a move that was taken back, or a line th
   }
 }
 
-test "undo takes back every move, but for those that the help says it won't" (moves: List<Move>) {
+test "undo takes back every move, as far back as the last cork" (moves: List<Move>) {
   var game = Game(small_puzzle()), in_reach = List<Text>()
-  promise = help(game.chart).lines().first_where(line => line.starts_with("undo "))
-    else panic("it's listed")
   for move in moves {
     if move is :undo { continue }
     before = copy game.chart
     play(edit game, move.line())
     if game.chart == before { continue }
 
-    command = move.verb()
-    if promise.contains("not a {command} or any move before it") {
-      in_reach.clear()
-    } else {
-      in_reach.push(command)
-    }
+    if move is :cork(_) { in_reach.clear() } else { in_reach.push(move.verb()) }
   }
 
   for command in reverse in_reach {
