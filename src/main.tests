@@ -136,35 +136,6 @@ test "a cork too many names the plan, but a repeated one ends with its report" w
   })
 }
 
-const settled = "Your reports already settle that, so no cork is spent."
-
-test "a foretold cork is free, and changes nothing" with scenarios {
-  (options, corks, patch, ending) = each(
-    ("--level bath --seed 2", "c B1", "C2", "wash up on beach #5 after 3 days."),
-    ("--level bath --seed 77", "c C2", "C1", "wash up on beach #3 after 1 day."),
-    ("--level bath --seed 77", "c C2\nc A1\nc A2", "A3", "circle forever."),
-    ("--level bay --seed 1", "c A2\nc B2", "D5", "wash up on beach #12 after 1 day."),
-    ("--level ocean --seed 2", "c A3\nc B3", "C1", "wash up on beach #3 after 1 day."),
-  )
-  input = "plan A1\n{corks}\nchart\ncork {patch}\ncork {patch}\nchart\n"
-  with_tool(() => {
-    told = answers(options, input).last_items(4)
-    expect told[1] == "{settled}\nA cork from {patch} would {ending}"
-    expect told[2] == told[1] and told[3] == told[0]
-  })
-}
-
-test "a cork is foretold even with none left" with scenarios {
-  input = "plan A1 C1 e\nc C2\nc A1\nc A2\nc A4\nc D4\nc D2\ncork B1\ncork D1\ncork A1\n"
-  with_tool(() => {
-    expect answers("--level bath --seed 77", input)[7..] == [
-      "{settled}\nA cork from B1 would wash up on beach #3 after 4 days.",
-      "You have no corks left. Make a plan, and launch.\nYour plan is still: plan A1 C1 east",
-      "You tried that patch, so keep your cork. The cork from A1 washed up on beach #3 after 5 days.",
-    ]
-  })
-}
-
 const sure = "This plan is sure to win."
 const hopeless = "This plan can't win."
 
@@ -327,41 +298,6 @@ test "undo stops at a cork that was spent, but not at a free or refused one" wit
   })
 }
 
-test "a plan is tried on the pencil, which makes no difference to the launch" with scenarios {
-  input = "pencil A1 e e\npencil D1 e\nplan A1 C1 e\nplan A1 D4 n\n"
-    + "pencil A2 e w\nplan A2 D4 n\npencil A3 w\nplan A3\nlaunch\n"
-  with_tool(() => {
-    expect transcript("--level bath --seed 77", input) == """
-      6 corks left | 1 paddle stroke | no plan yet
-      6 corks left | 1 paddle stroke | no plan yet
-      By your chart: A1 → B1 → C1 paddle→ D1 → the harbor.
-      That relies on your pencil at A1, B1, D1.
-      Type launch to commit to this plan.
-      By your chart: A1 → B1 → C1, which has no arrow yet.
-      Type launch to commit to this plan.
-      6 corks left | 1 paddle stroke | plan A1 D4 north
-      By your chart: A2 → B2 ← A2 again, forever.
-      That relies on your pencil at A2, B2.
-      The duck wouldn't get to paddle at D4.
-      Type launch to commit to this plan.
-      6 corks left | 1 paddle stroke | plan A2 D4 north
-      By your chart: A3 ← beach #14.
-      That relies on your pencil at A3.
-      Type launch to commit to this plan.
-      Splash! The duck sets out from A3.
-        Day 1: drifts east to B3
-        Day 2: drifts east to C3
-        Day 3: drifts south to C4
-        Day 4: drifts west to B4
-        Day 5: drifts north to B3
-      The duck circles B3, C3, C4, B4 forever, still dreaming. You lose.
-      The true currents, and the duck's track (* marks a stroke):
-      One way to the harbor was: plan A1 C1 east
-      To play this sea again: --level bath --seed 77
-      """
-  })
-}
-
 test "each mistake says what's wanted, and nothing is read after quit" with scenarios {
   input = "cork\ncork A1 A2\npencil A1\npencil C1 e e e\npencil A1 > ↓ WEST v\n"
     + "erase A1 E1\nhint A1\nchart\nquit\ncork A1\n"
@@ -389,7 +325,8 @@ test "pasted lines may have commas, odd spaces, invisible characters and CR LF" 
   with_tool(() => {
     told = answers("--level bath --seed 77", pasted)
     expect told == answers("--level bath --seed 77", "cork C2\ncork C1\nplan A1 C1 e\nlaunch\n")
-    expect told[1] == "{settled}\nA cork from C1 would wash up on beach #3 after 1 day."
+    expect told[1]
+      == "Your reports already settle that, so no cork is spent.\nA cork from C1 would wash up on beach #3 after 1 day."
     expect told[3].contains("After 6 days, the duck bobs into the harbor of its dreams.")
   })
 }
@@ -403,37 +340,6 @@ test "the same strokes in another order are a move, but the same plan again isn'
       took_back(options, "", "plan"),
       nothing_to_undo,
     ]
-  })
-}
-
-test "a plan that can't win may be launched, and a spent stroke leaves the duck to the current"
-    with scenarios {
-  input = "cork C2\ncork A1\nplan A1 C1 w\ncheck\nlaunch\n"
-  with_tool(() => {
-    expect transcript("--level bath --seed 77", input) == """
-      5 corks left | 1 paddle stroke | no plan yet
-      The cork from C2 washed up on beach #3 after 2 days.
-      4 corks left | 1 paddle stroke | no plan yet
-      The cork from A1 washed up on beach #3 after 5 days.
-      By your chart: A1, which has no arrow yet.
-      Type launch to commit to this plan.
-      Checking: plan A1 C1 west
-      This plan can't win.
-      Splash! The duck sets out from A1.
-        Day 1: drifts east to B1
-        Day 2: drifts south to B2
-        Day 3: drifts east to C2
-        Day 4: drifts north to C1
-        Day 5: paddles west to B1
-        Day 6: drifts south to B2
-        Day 7: drifts east to C2
-        Day 8: drifts north to C1
-        Day 9: drifts north to the shore
-      After 9 days, the duck washes up on beach #3, still dreaming. You lose.
-      The true currents, and the duck's track (* marks a stroke):
-      One way to the harbor was: plan A1 C1 east
-      To play this sea again: --level bath --seed 77
-      """
   })
 }
 

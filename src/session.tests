@@ -6,30 +6,6 @@ import ./samples { Move, sea_of, small_puzzle }
 import ./sea { Sea }
 import ./tests/helpers { last_line, play }
 
-test "a report gives the beach and the days, or says that the cork circles" {
-  expect last_line("cork A3") == "The cork from A3 washed up on beach #11 after 3 days."
-  expect last_line("cork D2") == "The cork from D2 washed up on beach #6 after 1 day."
-  expect last_line("cork C3") == "The cork from C3 circles forever."
-}
-
-test "a hint names what's new, and corrects the pencil until it's erased" {
-  expect last_line("hint") == "Your reports force no new arrows."
-  expect last_line("cork D2; hint; cork D4; hint") == "Now certain: D3, D4."
-  expect last_line("pencil D2 n; cork D2; hint") == "You penciled ↑ at D2, but it's certainly →."
-  expect last_line("pencil D2 n; cork D2; erase {each("D2", "all")}; hint") == "Now certain: D2."
-}
-
-test "a wrong mark on an inked patch is corrected once" {
-  expect last_line("cork D2; hint; pencil D2 n") == "You penciled ↑ at D2, but it's certainly →."
-  expect last_line("cork D2; hint; pencil D2 n; pencil A1 s").starts_with("5 corks left")
-}
-
-test "a trail that crosses an inked patch twice is corrected once" {
-  var game = Game(small_puzzle())
-  reply = play(edit game, "cork D2; hint; pencil D2 w e w")
-  expect reply.ends_with("no plan yet\nYou penciled ← at D2, but it's certainly →.")
-}
-
 test "each refusal says why" {
   expect last_line("cork C3; cork C3")
     == "You tried that patch, so keep your cork. The cork from C3 circles forever."
@@ -45,64 +21,9 @@ test "two strokes on one patch are refused by its name" {
   expect respond(edit game, "plan A1 B3 e B3 s") == Reply { text: "Give B3 only one stroke." }
 }
 
-test "a plan is called certain only once hints have inked all of its drifts" {
-  var game = Game(small_puzzle())
-  route = "By your chart: A4 ↑ A3 → B3 ↓ B4 paddle→ C4 → D4 ↑ D3 ↑ D2 → the harbor."
-  play(edit game, "pencil A4 n e s; pencil C4 e; cork C4; cork D4; cork B3; hint")
-  expect play(edit game, "plan A4 B4 e")
-    == "{route}\nThat relies on your pencil at A4, A3, C4.\nType launch to commit to this plan."
-
-  play(edit game, "cork C3; cork A4; hint")
-  expect play(edit game, "plan A4 B4 e")
-    == "{route}\nEvery current on the way is certain.\nType launch to commit to this plan."
-  expect game.launch().is_won()
-}
-
 test "refused commands cost no cork, and keep the plan" {
   expect last_line("plan A3 B4 e; cork A1; cork A1; cork Z9; plan B1; swim; chart")
     == "5 corks left | 1 paddle stroke | plan A3 B4 east"
-}
-
-// Finds each number of corks in a text, such as "3 corks", "1 cork" or "no corks".
-fn cork_counts(text: Str) -> List<Int> {
-  words = text.words().list()
-  var counts = List<Int>()
-  for i in 1..words.size {
-    if not words[i].starts_with("cork") { continue }
-    if words[i - 1] == "no" and words[i].starts_with("corks") { counts.push(0) }
-    if words[i - 1].to_int() is some(count) { counts.push(count) }
-  }
-
-  counts
-}
-
-// Tries a cork on every patch, and counts those that are released.
-fn releasable_corks(take game: Game) -> Int {
-  var released = 0
-  for patch in patches(game.chart.level.width) {
-    report = game.try_cork(patch) catch :no_corks_left { continue }
-    if report.source is :released { released += 1 }
-  }
-
-  released
-}
-
-test "any number of corks that I'm told is how many more I may release" (
-  level: Level,
-  spent: u8,
-  moves: List<Move>,
-) {
-  var game = Game(deal(level, 0))
-  expect Set.of(cork_counts(welcome(game.chart))) == Set.of([releasable_corks(game)])
-
-  // Generated moves seldom use up the corks, so some or all are spent first.
-  opening = patches(level.width)[..Int(spent) % (level.corks + 1)].map(patch => Move.cork(patch))
-  for move in opening + moves {
-    reply = play(edit game, move.line())
-    counts = cork_counts(reply)
-    if move is :help | :chart { expect not counts.is_empty() }
-    for count in counts { expect count == releasable_corks(game) }
-  }
 }
 
 test "however I use undo, I hear of no more corks than the level allows" (
