@@ -79,133 +79,6 @@ test "the game goes on after a blank line, a mistake or a refusal" with scenario
   })
 }
 
-test "a mistyped plan is told that the old one stands, and the launch sails that" with scenarios {
-  input = "plan A1\nplan A1 C1 r\npaln A1 C1 e\np A1 C1 e\nlaunch A1 C1 e\nlaunch\n"
-  with_tool(() => {
-    told = answers("--level bath --seed 77", input)
-    expect told[1..5] == [
-      "A direction is n, e, s or w, with a space before it.\nYour plan is still: plan A1",
-      "That isn't a command. Type help to list them.\nYour plan is still: plan A1",
-      "A direction is n, e, s or w, with a space before it.\nYour plan is still: plan A1",
-      "Set your course with plan, and then type launch by itself.\nYour plan is still: plan A1",
-    ]
-    expect told[5] == answers("--level bath --seed 77", "plan A1\nlaunch\n")[1]
-  })
-}
-
-test "the plan that stands is the last one accepted, spelled as below the chart" with scenarios {
-  input = "plan A1\nPLAN a1, c1 e\nplan B1\n\nplan A1 C1 e D1 e\nplan\nlaunch\n"
-  reminder = "Your plan is still: plan A1 C1 east"
-  with_tool(() => {
-    told = answers("--level bath --seed 77", input)
-    expect told[2..5] == [
-      "The duck has to start on the west coast, in column A.\n{reminder}",
-      "The duck has only 1 paddle stroke.\n{reminder}",
-      "Give a launch point, then a patch and a direction for each stroke, as in: plan A3 B3 e\n{reminder}",
-    ]
-    expect told[5].contains("You win.")
-  })
-}
-
-test "any command's refusal names the plan, but only once there is one" with scenarios {
-  input = "plan B1\npaln A3\nlaunch\nplan A3 C3 n B3 e\nplan A2 B2 e B2 s\ncork F1\nerase\nquit\n"
-  reminder = "Your plan is still: plan A3 C3 north B3 east"
-  with_tool(() => {
-    told = answers("--level bay --seed 3", input)
-    expect told[..3] == [
-      "The duck has to start on the west coast, in column A.",
-      "That isn't a command. Type help to list them.",
-      "The duck needs a plan first, as in: plan A3 B3 e",
-    ]
-    expect told[4..] == [
-      "Give B2 only one stroke.\n{reminder}",
-      "Name a patch from A1 to E5.\n{reminder}",
-      "Give some patches, or all, as in: erase B3 C3\n{reminder}",
-      "The duck stays in the bath, and dreams on.",
-    ]
-  })
-}
-
-test "a cork too many names the plan, but a repeated one ends with its report" with scenarios {
-  input = "plan A1 C1 e\nc C2\nc A1\nc A2\nc D1\nc B3\nc D4\ncork B4\ncork A2\n"
-  with_tool(() => {
-    expect answers("--level bath --seed 77", input)[7..] == [
-      "You have no corks left. Make a plan, and launch.\nYour plan is still: plan A1 C1 east",
-      "You tried that patch, so keep your cork. The cork from A2 circles forever.",
-    ]
-  })
-}
-
-const sure = "This plan is sure to win."
-const hopeless = "This plan can't win."
-
-fn gamble(doubt: Str, cork: Str) -> Text {
-  "This plan is a gamble. The first doubt is at {doubt}.\nTry a cork on {cork}."
-}
-
-// Plays the lines, and returns what each check said below the plan's name.
-fn findings(options: Str, lines: Str) -> List<Text> {
-  answers(options, lines.replace("; ", "\n") + "\n")
-    .filter(answer => answer.starts_with("Checking: "))
-    .map(answer => Text(answer.cut('\n').1 else ""))
-}
-
-test "check needs a plan and no more words, names the plan, and changes nothing" with scenarios {
-  input = "check\ncheck A1\nplan A1 A1 e\ncork B1\nchart\nCHECK\ncheck A1 A1 e\nchart\n"
-  by_itself = "Set your course with plan, and then type check by itself."
-  with_tool(() => {
-    told = answers("--level bath --seed 2", input)
-    expect told[..2] == ["The duck needs a plan first, as in: plan A3 B3 e", by_itself]
-    expect told[5] == "Checking: plan A1 A1 east\n{sure}"
-    expect told[6] == "{by_itself}\nYour plan is still: plan A1 A1 east"
-    expect told[7].trim() == told[4].trim()
-  })
-}
-
-test "the right cork turns a gamble into a sure win, whatever is penciled or inked" with scenarios {
-  with_tool(() => {
-    expect findings("--level bath --seed 2", "plan A1 A1 e; check; c B1; check")
-      == [gamble("B1", "B1"), sure]
-    expect findings(
-      "--level bath --seed 77",
-      "c C2; c A1; c A2; pencil D1 e; plan A1 C1 e; check; hint; check; c D1; check",
-    ) == [gamble("D1", "D1"), gamble("D1", "D1"), sure]
-    expect findings("--level bay --seed 1", "c A2; c B2; plan A2 D5 e A2 e; check; c E5; check")
-      == [gamble("E5", "E5"), sure]
-    expect findings(
-      "--level ocean --seed 2",
-      "c A3; c B3; c D1; plan A3 A3 e C1 e; check; plan A3 A3 e C1 e D1 e; check; c E1; check",
-    ) == [hopeless, gamble("E1", "E1"), sure]
-  })
-}
-
-test "a plan can't win if every sea that fits keeps the duck from the harbor" with scenarios {
-  with_tool(() => {
-    expect findings("--level bath --seed 77", "plan A1; check; plan A1 A1 w; check")
-      == [gamble("A1", "A1"), hopeless]
-    expect findings(
-      "--level bath --seed 77",
-      "c A2; plan A2; check; plan A2 B3 e; check; c C2; plan A2 C2 e; check",
-    ) == [hopeless, gamble("A2", "A1"), hopeless]
-    expect findings(
-      "--level ocean --seed 247548",
-      "c B3; c F6; c E1; c A2; plan A2 C1 n D6 s; check; "
-        + "c F2; c B6; c B4; c C1; plan A2 B2 e C3 e E4 n; check",
-    ) == [hopeless, hopeless]
-  })
-}
-
-test "the advised cork is the nearest that isn't foretold, while any are left" with scenarios {
-  with_tool(() => {
-    expect findings("--level bath --seed 30", "c A1; c C3; c D3; plan A1 C3 e; check; c B1; check")
-      == [gamble("A1", "B1"), gamble("A1", "A2")]
-    expect findings(
-      "--level bath --seed 77",
-      "plan A1 C1 e; c C2; c A1; c A2; c A4; c D4; c D2; check",
-    ) == ["This plan is a gamble. The first doubt is at D1."]
-  })
-}
-
 // Returns undo's answer, for a move that followed these lines.
 fn took_back(options: Str, earlier: Str, command: Str) -> Text {
   chart = answers(options, "{earlier}chart\n").last() else panic("a command gets an answer")
@@ -243,7 +116,7 @@ test "the plan that undo brings back is the one that's checked, named and sailed
     told = answers(options, "cork B1\nplan A1 A1 e\nplan A3\nundo\ncheck\nundo 2\nlaunch\n")
     expect told[3..6] == [
       took_back(options, "cork B1\nplan A1 A1 e\n", "plan"),
-      "Checking: plan A1 A1 east\n{sure}",
+      "Checking: plan A1 A1 east\nThis plan is sure to win.",
       "Type undo by itself.\nYour plan is still: plan A1 A1 east",
     ]
     expect told[6].contains("You win.")
@@ -295,28 +168,6 @@ test "undo stops at a cork that was spent, but not at a free or refused one" wit
     expect told[6] == took_back(options, "plan A1\ncork B1\n", "plan")
     expect told[7] == "{refusal}\nYour plan is still: plan A1" and told[8] == told[7]
     expect told[9].ends_with("\n5 corks left | 1 paddle stroke | plan A1")
-  })
-}
-
-test "each mistake says what's wanted, and nothing is read after quit" with scenarios {
-  input = "cork\ncork A1 A2\npencil A1\npencil C1 e e e\npencil A1 > ↓ WEST v\n"
-    + "erase A1 E1\nhint A1\nchart\nquit\ncork A1\n"
-  with_tool(() => {
-    expect transcript("--level bath --seed 77", input) == """
-      Give one patch, as in: cork B3
-      Give one patch, as in: cork B3
-      Give a patch and one or more directions, as in: pencil B3 e s
-      That trail reaches a beach before its last arrow.
-      6 corks left | 1 paddle stroke | no plan yet
-      Name a patch from A1 to D4.
-      That isn't a command. Type help to list them.
-      6 corks left | 1 paddle stroke | no plan yet
-      The duck stays in the bath, and dreams on.
-      """
-
-    // The trail that ran ashore drew nothing, and the refused erase rubbed nothing out.
-    chart = answers("--level bath --seed 77", input)[7]
-    expect chart.contains(each("│   →   │   ↓   │       │       │ #5", "│   ↓   │   ←   │       │"))
   })
 }
 

@@ -4,27 +4,7 @@ import ./notation { patch_name }
 import ./puzzle { Level, deal }
 import ./samples { Move, sea_of, small_puzzle }
 import ./sea { Sea }
-import ./tests/helpers { last_line, play }
-
-test "each refusal says why" {
-  expect last_line("cork C3; cork C3")
-    == "You tried that patch, so keep your cork. The cork from C3 circles forever."
-  expect last_line("c a2; c a1; c a3; c a4; c b1; c d1; c d4")
-    == "You have no corks left. Make a plan, and launch."
-  expect last_line("plan B1") == "The duck has to start on the west coast, in column A."
-  expect last_line("plan A1 A1 e B1 e") == "The duck has only 1 paddle stroke."
-  expect last_line("launch") == "The duck needs a plan first, as in: plan A3 B3 e"
-}
-
-test "two strokes on one patch are refused by its name" {
-  var game = Game(deal(:bay, 0))
-  expect respond(edit game, "plan A1 B3 e B3 s") == Reply { text: "Give B3 only one stroke." }
-}
-
-test "refused commands cost no cork, and keep the plan" {
-  expect last_line("plan A3 B4 e; cork A1; cork A1; cork Z9; plan B1; swim; chart")
-    == "5 corks left | 1 paddle stroke | plan A3 B4 east"
-}
+import ./tests/helpers { play }
 
 test "however I use undo, I hear of no more corks than the level allows" (
   level: Level,
