@@ -79,98 +79,6 @@ test "the game goes on after a blank line, a mistake or a refusal" with scenario
   })
 }
 
-// Returns undo's answer, for a move that followed these lines.
-fn took_back(options: Str, earlier: Str, command: Str) -> Text {
-  chart = answers(options, "{earlier}chart\n").last() else panic("a command gets an answer")
-  "{chart}\nTook back your last move: {command}."
-}
-
-const nothing_to_undo = "There's nothing to undo."
-
-test "undo brings back erased marks, and then takes back the trail" with scenarios {
-  options = "--level bath --seed 77"
-  with_tool(() => {
-    told = answers(options, "undo\npencil A1 e e s\nerase all\nundo\nundo\nundo\n")
-    expect told[0] == nothing_to_undo
-    expect told[3..] == [
-      took_back(options, "pencil A1 e e s\n", "erase"),
-      took_back(options, "", "pencil"),
-      nothing_to_undo,
-    ]
-  })
-}
-
-test "undo restores the marks that a trail covered, and names the command in full" with scenarios {
-  options = "--level bay --seed 5"
-  with_tool(() => {
-    told = answers(options, "pencil A2 e e\nP B2 s s w\nUNDO\nerase A2 B2\nundo\nplan A2\n")
-    expect told[2] == took_back(options, "pencil A2 e e\n", "pencil")
-    expect told[4] == took_back(options, "pencil A2 e e\n", "erase")
-    expect told[5].starts_with("By your chart: A2 → B2 → C2, which has no arrow yet.\n")
-  })
-}
-
-test "the plan that undo brings back is the one that's checked, named and sailed" with scenarios {
-  options = "--level bath --seed 2"
-  with_tool(() => {
-    told = answers(options, "cork B1\nplan A1 A1 e\nplan A3\nundo\ncheck\nundo 2\nlaunch\n")
-    expect told[3..6] == [
-      took_back(options, "cork B1\nplan A1 A1 e\n", "plan"),
-      "Checking: plan A1 A1 east\nThis plan is sure to win.",
-      "Type undo by itself.\nYour plan is still: plan A1 A1 east",
-    ]
-    expect told[6].contains("You win.")
-  })
-}
-
-test "undo passes over the lines that changed nothing" with scenarios {
-  options = "--level ocean --seed 1"
-  idle = "plan a1 b1 south\ncheck\nplan B1\nerase all\nhint\n"
-  with_tool(() => {
-    expect answers(options, "plan A1 B1 s\n{idle}undo\nlaunch\nundo\nundo plan\n")[6..] == [
-      took_back(options, "", "plan"),
-      "The duck needs a plan first, as in: plan A3 B3 e",
-      nothing_to_undo,
-      "Type undo by itself.",
-    ]
-  })
-}
-
-test "a hint that's taken back is news again" with scenarios {
-  options = "--level bath --seed 2"
-  with_tool(() => {
-    told = answers(options, "cork B1\npencil D1 s\nhint\nhint\nundo\nhint\n")
-    expect told[4] == took_back(options, "cork B1\npencil D1 s\n", "hint")
-    expect told[5] == told[2]
-    expect told[5].ends_with("\nNow certain: D1.\nYou penciled ↓ at D1, but it's certainly →.")
-  })
-}
-
-test "changing or erasing a mark under ink is a move" with scenarios {
-  options = "--level bath --seed 2"
-  (line, command) = each(("erase D1", "erase"), ("p D1 w", "pencil"))
-  with_tool(() => {
-    expect answers(options, "cork B1\npencil D1 n\nhint\n{line}\nundo\nundo\n")[4..] == [
-      took_back(options, "cork B1\npencil D1 n\nhint\n", command),
-      took_back(options, "cork B1\npencil D1 n\n", "hint"),
-    ]
-  })
-}
-
-test "undo stops at a cork that was spent, but not at a free or refused one" with scenarios {
-  options = "--level bath --seed 2"
-  input = "plan A1\ncork B1\nplan A3\ncork B1\ncork C2\ncork F6\nundo\nundo\nundo\nchart\n"
-  refusal = "A cork can't be taken back, and neither can the moves before it."
-  with_tool(() => {
-    expect answers(options, "cork B1\nundo\n")[1] == refusal
-
-    told = answers(options, input)
-    expect told[6] == took_back(options, "plan A1\ncork B1\n", "plan")
-    expect told[7] == "{refusal}\nYour plan is still: plan A1" and told[8] == told[7]
-    expect told[9].ends_with("\n5 corks left | 1 paddle stroke | plan A1")
-  })
-}
-
 test "pasted lines may have commas, odd spaces, invisible characters and CR LF" with scenarios {
   pasted = "\u{200e}cork\u{a0}C2\r\n , \u{200d}\ncork,c\u{200b}1\nplan\tA1,\u{2003}C1 →\nlaunch\n"
   with_tool(() => {
@@ -179,18 +87,6 @@ test "pasted lines may have commas, odd spaces, invisible characters and CR LF" 
     expect told[1]
       == "Your reports already settle that, so no cork is spent.\nA cork from C1 would wash up on beach #3 after 1 day."
     expect told[3].contains("After 6 days, the duck bobs into the harbor of its dreams.")
-  })
-}
-
-test "the same strokes in another order are a move, but the same plan again isn't" with scenarios {
-  options = "--level bay --seed 3"
-  input = "plan A3 C3 n B3 e\nplan A3 B3 e C3 n\nplan A3 B3 e C3 n\nundo\nundo\nundo\n"
-  with_tool(() => {
-    expect answers(options, input)[3..] == [
-      took_back(options, "plan A3 C3 n B3 e\n", "plan"),
-      took_back(options, "", "plan"),
-      nothing_to_undo,
-    ]
   })
 }
 

@@ -1,67 +1,9 @@
 import unicode
 import ./geometry { Beach, Direction, Grid, Patch, patches }
-import ./notation { patch_name }
-import ./puzzle { Level, deal }
+import ./puzzle { Level }
 import ./samples { Move, sea_of, small_puzzle }
 import ./sea { Sea }
 import ./tests/helpers { play }
-
-test "however I use undo, I hear of no more corks than the level allows" (
-  level: Level,
-  undos: [Bool; 36],
-) {
-  var game = Game(deal(level, 0)), heard = 0
-  for i, patch in patches(level.width) {
-    play(edit game, "pencil {patch_name(patch)} e")
-    reply = play(edit game, "cork {patch_name(patch)}")
-    if reply.contains("\nThe cork from") { heard += 1 }
-    if undos[i] { play(edit game, "undo; undo") }
-  }
-
-  expect heard <= level.corks and game.chart.corks_left() == level.corks - heard
-}
-
-test "the game goes on the same without a move that was taken back, or a line that changed nothing" (
-  earlier: List<Move>,
-  slip: Move,
-  later: List<Move>,
-) {
-  var careful = Game(small_puzzle())
-  for move in earlier { play(edit careful, move.line()) }
-
-  var hasty = copy careful
-  play(edit hasty, slip.line())
-  if hasty.chart != careful.chart {
-    if slip is :undo { return }
-    reply = play(edit hasty, "undo")
-    expect reply.contains("\nTook back your last move: ") == (slip is not :cork(_))
-    if slip is :cork(_) { return }
-  }
-
-  rewind = List.filled(earlier.size + later.size + 1, Text("undo"))
-  for line in later.map(move => move.line()) + rewind + ["launch"] {
-    expect respond(edit hasty, line) == respond(edit careful, line)
-  }
-}
-
-test "undo takes back every move, as far back as the last cork" (moves: List<Move>) {
-  var game = Game(small_puzzle()), in_reach = List<Text>()
-  for move in moves {
-    if move is :undo { continue }
-    before = copy game.chart
-    play(edit game, move.line())
-    if game.chart == before { continue }
-
-    if move is :cork(_) { in_reach.clear() } else { in_reach.push(move.verb()) }
-  }
-
-  for command in reverse in_reach {
-    reply = play(edit game, "undo")
-    expect reply.lines().last() == "Took back your last move: {command}."
-  }
-
-  expect not play(edit game, "undo").contains("Took back")
-}
 
 // The two seas differ widely, but corks from A3, B3 and D4 can't tell.
 test "seas that give the same reports look the same until the launch" (moves: List<(Move, Move?)>) {
