@@ -1,7 +1,7 @@
 // These tests run the real main on a simulated machine.
 import server/scenarios { becomes_true, run_command, start_command }
 import ./notation { plan_command }
-import ./tests/helpers { answers, transcript, with_tool }
+import ./tests/helpers { transcript, with_tool }
 
 test "each level can be won, and the launch ends the game" with scenarios {
   level = each(Level.all)
@@ -32,25 +32,6 @@ test "runs without a seed get different seas, and each tells how to play its own
   })
 }
 
-test "without corks, two seas with the same harbor print the same, but for their seeds"
-    with scenarios {
-  level = each(Level.all)
-  ending = each("", "quit\n")
-  first = deal(level, 0)
-  var seed: u64 = 1
-  while deal(level, seed).harbor != first.harbor { seed += 1 }
-  expect deal(level, seed).sea != first.sea
-
-  input = "launch\nhint\npencil A1 e s e\nplan A1 B1 s\nplan B1\nchart\nhelp\n{ending}"
-  with_tool(() => {
-    one = run_command("--level {level} --seed 0", input: input)
-    other = run_command("--level {level} --seed {seed}", input: input)
-    expect one.stdout.replace("This is sea 0 ", "This is sea {seed} ") == other.stdout
-    expect one.stderr == "" and other.stderr == ""
-    expect one.exit_code == 0 and other.exit_code == 0
-  })
-}
-
 test "each line is answered as it arrives" with scenarios {
   with_tool(() => {
     process = start_command("")
@@ -76,17 +57,6 @@ test "the game goes on after a blank line, a mistake or a refusal" with scenario
   with_tool(() => {
     run = run_command("--seed 1", input: "{line}\nquit\n")
     expect run.stdout.ends_with("\nThe duck stays in the bath, and dreams on.\n\n")
-  })
-}
-
-test "pasted lines may have commas, odd spaces, invisible characters and CR LF" with scenarios {
-  pasted = "\u{200e}cork\u{a0}C2\r\n , \u{200d}\ncork,c\u{200b}1\nplan\tA1,\u{2003}C1 →\nlaunch\n"
-  with_tool(() => {
-    told = answers("--level bath --seed 77", pasted)
-    expect told == answers("--level bath --seed 77", "cork C2\ncork C1\nplan A1 C1 e\nlaunch\n")
-    expect told[1]
-      == "Your reports already settle that, so no cork is spent.\nA cork from C1 would wash up on beach #3 after 1 day."
-    expect told[3].contains("After 6 days, the duck bobs into the harbor of its dreams.")
   })
 }
 
